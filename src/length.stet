@@ -1,0 +1,82 @@
+// Lengths are written in millimeters, and kept as whole micrometers so that they add exactly.
+
+// A length that's read fits in 64 bits, so a sum of them can't overflow this.
+pub type Microns = i128
+
+// Every length from `low` to `high`, including both.
+pub data Range { low: Microns, high: Microns }
+
+// A size as a drawing gives it. The deviations are signed, so 12 +0.02/-0.01 has a `lower` of -10.
+pub data Dimension { nominal: Int, upper: Int, lower: Int } where nominal >= 0 and lower <= upper
+
+pub table Problem | message: Str {
+  bad_length      | "expected millimeters, such as 12.5, in whole micrometers"
+  negative_size   | "a size can't be negative, since the order of the surfaces gives its direction"
+  bad_tolerance   | "expected a tolerance, such as ±0.05, +-0.05 or +0.02/-0.01"
+  reversed_limits | "the upper deviation has to come first, as in +0.02/-0.01"
+}
+
+type Millimeters = Decimal(3)
+
+pub fn Range.width(self) -> Microns { @high - @low }
+
+pub fn Dimension.range(self) -> Range {
+  claim result.low == @nominal + @lower and result.high == @nominal + @upper
+
+  Range { low: i128(@nominal) + @lower, high: i128(@nominal) + @upper }
+}
+
+// Reads a size and its tolerance, such as "12.5" and "±0.05".
+pub fn parse_dimension(size: Str, tolerance: Str) -> Dimension {
+  nominal = parse_length(size)
+  if nominal < 0 { fail Problem.negative_size }
+  (upper, lower) = parse_deviations(tolerance)
+  if upper < lower { fail Problem.reversed_limits }
+  Dimension { nominal, upper, lower }
+}
+
+fn parse_length(text: Str) -> Int {
+  length = Millimeters.read(text) else fail Problem.bad_length
+  length.units
+}
+
+// Returns the upper deviation and then the lower one.
+fn parse_deviations(text: Str) -> (Int, Int) {
+  for prefix in ["±", "+-", "+/-"] {
+    amount = text.strip_prefix(prefix) else continue
+    if has_sign(amount) { fail Problem.bad_tolerance }
+    deviation = parse_length(amount)
+    return (deviation, -deviation)
+  }
+
+  (upper, some(lower)) = text.cut('/') else fail Problem.bad_tolerance
+  (parse_deviation(upper), parse_deviation(lower))
+}
+
+// Only zero may go without a sign, since +0.02/0.01 could mean either of two things.
+fn parse_deviation(text: Str) -> Int {
+  deviation = parse_length(text)
+  if deviation != 0 and not has_sign(text) { fail Problem.bad_tolerance }
+  deviation
+}
+
+fn has_sign(text: Str) -> Bool { text.starts_with("+") or text.starts_with("-") }
+
+// Returns millimeters with all three places, as in "12.500".
+pub fn millimeters(length: Microns) -> Text {
+  if length < 0 { return "-{millimeters(-length)}" }
+  "{length / 1000}.{Int(length % 1000).zero_pad(3)}"
+}
+
+fn signed_millimeters(length: Microns) -> Text {
+  if length > 0 { "+{millimeters(length)}" } else { millimeters(length) }
+}
+
+pub fn Range.text(self) -> Text { "{millimeters(@low)} to {millimeters(@high)}" }
+
+pub fn Dimension.tolerance_text(self) -> Text {
+  if i128(@upper) + @lower == 0 { return "±{millimeters(@upper)}" }
+  "{signed_millimeters(@upper)}/{signed_millimeters(@lower)}"
+}
+
+pub fn Dimension.text(self) -> Text { "{millimeters(@nominal)} {@tolerance_text()}" }

@@ -1,0 +1,33 @@
+test "a tolerance can be even or uneven" {
+  expect parse_dimension("12.5", each("±0.05", "+-0.05", "+/-0.050", "+0.05/-0.05")).range()
+    == Range { low: 12_450, high: 12_550 }
+  expect parse_dimension("12", "0/-0.02").range() == Range { low: 11_980, high: 12_000 }
+  expect parse_dimension("12", "+0.03/+0.01").range() == Range { low: 12_010, high: 12_030 }
+  expect parse_dimension("0", "±0.001").range() == Range { low: -1, high: 1 }
+}
+
+test "a fraction of a micrometer is refused, and never rounded" {
+  expect parse_dimension("12.0004", "±0.01") fails :bad_length
+  expect parse_dimension("12", "±0.0005") fails :bad_length
+  expect parse_dimension("12.0000", "±0.0050").text() == "12.000 ±0.005"
+}
+
+test "a dimension that's unclear is refused" {
+  expect parse_dimension(
+    each("", "12mm", "1,5", "nan", "99999999999999999"),
+    "±1",
+  ) fails :bad_length
+  expect parse_dimension("-1", "±1") fails :negative_size
+  expect parse_dimension("1", each("0.05", "+0.05", "±-1", "+0.02/0.01")) fails :bad_tolerance
+  expect parse_dimension("1", "-0.01/+0.02") fails :reversed_limits
+}
+
+test "lengths are shown to the micrometer" {
+  expect millimeters(0) == "0.000" and millimeters(-7) == "-0.007"
+  expect millimeters(40_050) == "40.050"
+  expect parse_dimension("3", "0/-0.02").text() == "3.000 0.000/-0.020"
+}
+
+test "a dimension reads back as it's shown" (dimension: Dimension) {
+  expect parse_dimension(millimeters(dimension.nominal), dimension.tolerance_text()) == dimension
+}
