@@ -1,0 +1,140 @@
+// Reads a plan's text. README.md describes the format.
+import ./length
+import ./plan { Plan, Requirement, Source, Step, Surface }
+
+// `line` is none if the mistake is in the plan as a whole.
+pub data Error { line: Int?, message: Text }
+
+// A mistake in the line that's being read.
+data Mistake { message: Text }
+
+table Keyword | form: Str {
+  part        | "part TITLE"
+  surfaces    | "surfaces NAME NAME ..."
+  stock       | "stock SURFACE from DATUM SIZE TOLERANCE"
+  cut         | "cut OPERATION SURFACE from DATUM SIZE TOLERANCE"
+  need        | "need SURFACE to SURFACE SIZE TOLERANCE [NAME]"
+}
+
+// What has been read so far.
+type Draft {
+  title: Text? = none,
+  surfaces: Map<Text, Surface> = Map(),
+  steps: List<Step> = [],
+  requirements: List<Requirement> = [],
+  used_surfaces: Set<Surface> = Set(),  // those that a step has placed or measured from
+}
+
+pub fn parse(text: Str) -> Plan {
+  var draft = Draft {}
+  for index, line in text.trim_prefix("\u{feff}").lines() {
+    draft.read_line(line) catch e {
+      message: Text = match e {
+        Mistake(mistake) => mistake.message
+        length.Problem(problem) => problem.message
+      }
+
+      fail Error { line: index + 1, message }
+    }
+  }
+
+  // A plan with nothing to check would otherwise look like one that passes.
+  if draft.requirements.is_empty() {
+    fail Error { line: none, message: "the plan has no `need` line, so there's nothing to check" }
+  }
+
+  Plan {
+    title: draft.title else "Untitled part",
+    surfaces: draft.surfaces.keys(),
+    steps: draft.steps,
+    requirements: draft.requirements,
+  }
+}
+
+fn Draft.read_line(edit self, line: Str) {
+  (content, _comment) = line.cut_text("//")
+  for char in content.chars {
+    if char != '\t' and char.is_unsafe_to_print() {
+      fail Mistake { message: "the line has a control character" }
+    }
+  }
+
+  words = content.words().list()
+  first = words.first() else return
+  keyword = Keyword.from_name(first) else fail Mistake {
+    message: "expected part, surfaces, stock, cut or need, but found `{first}`",
+  }
+
+  match (keyword, words[1..]) {
+    (:part, [_, ..]) => @set_title(words[1..].join(" "))
+    (:surfaces, [_, ..]) => for name in words[1..] { @add_surface(name) }
+    (:stock, [surface, "from", datum, size, tolerance]) => {
+      @add_step(:stock, surface, datum, length.parse_dimension(size, tolerance))
+    }
+    (:cut, [operation, surface, "from", datum, size, tolerance]) => {
+      @add_step(:cut(operation), surface, datum, length.parse_dimension(size, tolerance))
+    }
+    (:need, [one, "to", other, size, tolerance, ..]) => {
+      @add_requirement(words[6..].join(" "), one, other, length.parse_dimension(size, tolerance))
+    }
+    else => fail Mistake { message: "expected `{keyword.form}`" }
+  }
+}
+
+fn Draft.set_title(edit self, title: Str) {
+  if @title is not none { fail Mistake { message: "the part already has a title" } }
+  @title = title
+}
+
+fn Draft.add_surface(edit self, name: Str) {
+  if @surfaces.has(name) { fail Mistake { message: "`{name}` is listed twice" } }
+  @surfaces[name] = @surfaces.size
+}
+
+fn Draft.find_surface(self, name: Str) -> Surface {
+  @surfaces.get(name)
+    else fail Mistake { message: "`{name}` isn't among the surfaces listed above" }
+}
+
+fn Draft.add_step(
+  edit self,
+  take source: Source,
+  surface_name: Str,
+  datum_name: Str,
+  dimension: length.Dimension,
+) {
+  surface = @find_surface(surface_name)
+  datum = @find_surface(datum_name)
+  if surface == datum {
+    fail Mistake { message: "`{surface_name}` can't be measured from itself" }
+  }
+
+  if source is :stock { @check_stock(surface, surface_name) }
+
+  @used_surfaces.add(surface)
+  @used_surfaces.add(datum)
+  @steps.push(Step { source, surface, datum, dimension })
+}
+
+// Stock describes the blank, so it can't move a surface that an earlier step relied on.
+fn Draft.check_stock(self, surface: Surface, name: Str) {
+  if @steps.last()?.source is some(:cut(_)) {
+    fail Mistake { message: "stock has to come before the first cut" }
+  }
+
+  if @used_surfaces.has(surface) {
+    fail Mistake {
+      message: "`{name}` is in an earlier stock line, so it can only come after `from` in this one",
+    }
+  }
+}
+
+fn Draft.add_requirement(edit self, name: Str, one: Str, other: Str, dimension: length.Dimension) {
+  a = @find_surface(one)
+  b = @find_surface(other)
+  if a == b {
+    fail Mistake { message: "a dimension needs two different surfaces" }
+  }
+
+  @requirements.push(Requirement { name, left: min(a, b), right: max(a, b), dimension })
+}

@@ -1,0 +1,91 @@
+import ./length { Dimension }
+
+const sample = """
+  // A pin with a shoulder.
+  part  Pin #4
+  surfaces head shoulder
+  surfaces tip
+
+  stock tip from head 42 ±0.5
+  cut 10 shoulder from tip 30 +0.02/-0.01  // turned
+  need tip to shoulder 30 +-0.05 shank length
+  """
+
+test "every kind of line is read" {
+  expect parse(sample) == Plan {
+    title: "Pin #4",
+    surfaces: ["head", "shoulder", "tip"],
+    steps: [
+      Step {
+        source: :stock,
+        surface: 2,
+        datum: 0,
+        dimension: Dimension { nominal: 42_000, upper: 500, lower: -500 },
+      },
+      Step {
+        source: :cut("10"),
+        surface: 1,
+        datum: 2,
+        dimension: Dimension { nominal: 30_000, upper: 20, lower: -10 },
+      },
+    ],
+    requirements: [
+      Requirement {
+        name: "shank length",
+        left: 1,
+        right: 2,
+        dimension: Dimension { nominal: 30_000, upper: 50, lower: -50 },
+      },
+    ],
+  }
+}
+
+test "a file from Windows, or with tabs, reads the same" {
+  expect parse("\u{feff}" + sample.replace("\n", "\r\n").replace(" ", "\t")) == parse(sample)
+}
+
+// Returns the complaint about the last of `lines`, which follow a list of three surfaces.
+fn complaint(lines: Str) -> Text {
+  _ = parse("surfaces a b c\n{lines}") catch e {
+    expect e.line == 1 + lines.lines().size
+    return e.message
+  }
+
+  "accepted"
+}
+
+test "a line of the wrong shape is refused, with its number" {
+  expect complaint("drill a") == "expected part, surfaces, stock, cut or need, but found `drill`"
+  expect complaint(each("cut a from b 1 ±1", "cut 10 a from b 1 ±1 ±2", "cut 10 a from b 1"))
+    == "expected `cut OPERATION SURFACE from DATUM SIZE TOLERANCE`"
+  expect complaint("\n\nneed a b 1 ±1")
+    == "expected `need SURFACE to SURFACE SIZE TOLERANCE [NAME]`"
+  expect complaint("need a to b 1 ±0.0001") == length.Problem.bad_length.message
+  expect complaint("part \u{1b}[2J") == "the line has a control character"
+  expect complaint("part one\npart two") == "the part already has a title"
+}
+
+test "surfaces have to be listed once, and differ" {
+  expect complaint("surfaces b") == "`b` is listed twice"
+  expect complaint("cut 10 a from d 1 ±1") == "`d` isn't among the surfaces listed above"
+  expect complaint("cut 10 a from a 1 ±1") == "`a` can't be measured from itself"
+  expect complaint("need a to a 1 ±1") == "a dimension needs two different surfaces"
+}
+
+test "stock can't move a surface that's in use" {
+  expect complaint("cut 10 a from b 1 ±1\nstock c from a 1 ±1")
+    == "stock has to come before the first cut"
+  expect complaint("stock a from b 1 ±1\nstock {each("a", "b")} from c 1 ±1")
+    .contains("is in an earlier stock line")
+}
+
+test "a plan that asks for nothing is refused" {
+  expect parse(each("", "surfaces a b\ncut 10 a from b 1 ±1")) fails Error { line: none, .. }
+}
+
+test "a damaged plan is read or refused, and never panics" (position: u16, new_byte: u8?) {
+  var bytes = copy sample.bytes
+  at = Int(position) % bytes.size
+  if new_byte is some(byte) { bytes[at] = byte } else { bytes.truncate(at) }
+  _ = parse(bytes.utf8_lossy()) catch _ { return }
+}
