@@ -1,0 +1,81 @@
+// Tracks the versions of each surface. A cut destroys one version and makes the next.
+import ./plan { Plan, Step, Surface }
+
+// `number` counts the cuts that the surface has had, so the blank's is 0. `born` is how many steps
+// were done when this version appeared, so step `born - 1` made it, or none did if that's 0.
+pub data Version { surface: Surface, number: Size, born: Size }
+
+// The version that a step was measured from, and the one that it made.
+pub data Measurement { datum: Version, made: Version }
+
+// There's a measurement for each step of the plan, and a finished version for each surface.
+pub data History { measurements: List<Measurement>, finished: List<Version> }
+
+pub fn track(plan: Plan) -> History {
+  claim is_history_of(plan, result)
+
+  var current =
+    List.filled_by(plan.surfaces.size, surface => Version { surface, number: 0, born: 0 })
+  var measurements = List<Measurement>()
+  for at, step in plan.steps {
+    invariant current.size == plan.surfaces.size and measurements.size == at
+    invariant every surface in 0..current.size {
+      is_current(plan.steps, current[surface], surface, at)
+    }
+
+    invariant every earlier in 0..at {
+      is_measurement_of(plan.steps, measurements[earlier], earlier)
+    }
+
+    number = current[step.surface].number + if step.source is :cut(_) { 1 } else { 0 }
+    made = Version { surface: step.surface, number, born: at + 1 }
+    measurements.push(Measurement { datum: current[step.datum], made })
+    current[step.surface] = made
+  }
+
+  History { measurements, finished: current }
+}
+
+// Returns a name such as "tip v2".
+pub fn Version.name(self, plan: Plan) -> Text { "{plan.surfaces[@surface]} v{@number}" }
+
+pub spec fn is_history_of(plan: Plan, history: History) -> Bool {
+  history.measurements.size == plan.steps.size
+    and history.finished.size == plan.surfaces.size
+    and (every at in 0..plan.steps.size {
+      is_measurement_of(plan.steps, history.measurements[at], at)
+    })
+    and every surface in 0..plan.surfaces.size {
+      is_current(plan.steps, history.finished[surface], surface, plan.steps.size)
+    }
+}
+
+// A step is measured from the version that exists just before it.
+pub spec fn is_measurement_of(steps: [Step], measurement: Measurement, at: Int) -> Bool {
+  0 <= at < steps.size
+    and is_current(steps, measurement.datum, steps[at].datum, at)
+    and is_current(steps, measurement.made, steps[at].surface, at + 1)
+}
+
+// Whether `version` is the one that `surface` has once `time` steps are done.
+pub spec fn is_current(steps: [Step], version: Version, surface: Int, time: Int) -> Bool {
+  version.surface == surface
+    and version.born == last_placed(steps, surface, time)
+    and version.number == times_cut(steps, surface, time)
+}
+
+// How many steps were done when `surface` was last placed, looking back from `time`.
+pub spec fn last_placed(steps: [Step], surface: Int, time: Int) -> Int {
+  claim 0 <= result <= max(time, 0) and result <= steps.size
+  claim result == 0 or steps[result - 1].surface == surface
+
+  if not 0 < time <= steps.size { return 0 }
+  if steps[time - 1].surface == surface { time } else { last_placed(steps, surface, time - 1) }
+}
+
+pub spec fn times_cut(steps: [Step], surface: Int, time: Int) -> Int {
+  if not 0 < time <= steps.size { return 0 }
+  step = steps[time - 1]
+  is_cut = step.surface == surface and step.source is :cut(_)
+  times_cut(steps, surface, time - 1) + if is_cut { 1 } else { 0 }
+}
