@@ -1,7 +1,8 @@
 // Finds the chain of steps between two finished surfaces, and adds up its worst case.
-import ./history { History, Version }
+import ./history { History, Version, is_history_of, last_placed, times_cut }
 import ./length { Range }
-import ./plan { Plan, Requirement }
+import ./machining { Part, are_tied, is_in_tolerance, measured, origin, position, size_of }
+import ./plan { Plan, Requirement, Step }
 
 pub type Side = left | right
 
@@ -12,20 +13,49 @@ pub data Link { step: Size, side: Side, adds: Bool }
 // end, which is where they meet or else on two surfaces of the blank that nothing ties together.
 pub data Chain { links: List<Link>, left_origin: Version, right_origin: Version }
 
-pub fn trace(plan: Plan, history: History, requirement: Requirement) -> Chain {
-  var left = history.finished[requirement.left], right = history.finished[requirement.right]
+pub fn trace(plan: Plan, tracked: History, requirement: Requirement) -> Chain {
+  proved require is_history_of(plan, tracked) and requirement.right < plan.surfaces.size
+  claim terminates
+  claim result.is_connected() == are_tied(plan, requirement)
+  claim runs_back(plan.steps, result.links)
+
+  // On any part at all, the finished dimension is the sum of the chain's steps and nothing else.
+  claim if result.is_connected() {
+    every part: Part {
+      measured(plan, part, requirement) == stack(result.links, part)
+    }
+  }
+
+  var left = tracked.finished[requirement.left], right = tracked.finished[requirement.right]
   var links = List<Link>()
+  proof stays_put(plan.steps, requirement.left, plan.steps.size)
+  proof stays_put(plan.steps, requirement.right, plan.steps.size)
 
   // Going back from the newer side, neither can pass the version where they meet. Stopping there is
   // what cancels the steps that they share.
   while left.born != right.born {
+    decreases left.born + right.born
+    invariant is_real(plan.steps, left) and is_real(plan.steps, right)
+    invariant runs_back(plan.steps, links)
+    invariant every link in links { link.step >= max(left.born, right.born) }
+    invariant are_tied(plan, requirement)
+      == (origin(plan.steps, left.surface, left.born)
+        == origin(plan.steps, right.surface, right.born))
+    invariant every part: Part {
+      measured(plan, part, requirement)
+        == stack(links, part)
+          + position(plan.steps, part, right.surface, right.born)
+          - position(plan.steps, part, left.surface, left.born)
+    }
+
     side: Side = if left.born > right.born { :left } else { :right }
     at = max(left.born, right.born) - 1
     goes_right = plan.steps[at].surface > plan.steps[at].datum
     links.push(Link { step: at, side, adds: goes_right == (side is :right) })
+    proof stays_put(plan.steps, plan.steps[at].datum, at)
     match side {
-      :left => left = history.measurements[at].datum
-      :right => right = history.measurements[at].datum
+      :left => left = tracked.measurements[at].datum
+      :right => right = tracked.measurements[at].datum
     }
   }
 
@@ -36,6 +66,10 @@ pub fn Chain.is_connected(self) -> Bool { @left_origin == @right_origin }
 
 // Returns the least and the most that the links can add up to.
 pub fn worst_case(plan: Plan, links: [Link]) -> Range {
+  proved require runs_back(plan.steps, links)
+  claim result.low == links.sum(link => extreme(plan.steps, link, false))
+  claim result.high == links.sum(link => extreme(plan.steps, link, true))
+
   var total = Range { low: 0, high: 0 }
   for link in links {
     size = plan.steps[link.step].dimension.range()
@@ -55,12 +89,88 @@ pub fn Chain.path(self) -> List<Link> {
 }
 
 // Counts the steps that move both sides alike, and so aren't in the chain.
-pub fn Chain.canceled_steps(self, history: History) -> Int {
+pub fn Chain.canceled_steps(self, tracked: History) -> Int {
   var count = 0, version = @left_origin
   while version.born > 0 {
     count += 1
-    version = history.measurements[version.born - 1].datum
+    version = tracked.measurements[version.born - 1].datum
   }
 
   count
+}
+
+// What the links add up to on one real part.
+pub spec fn stack(links: [Link], part: Part) -> Int { links.sum(link => term(link, part)) }
+
+spec fn term(link: Link, part: Part) -> Int {
+  if link.adds { size_of(part, link.step) } else { -size_of(part, link.step) }
+}
+
+// The most that a link can contribute if `is_high`, and otherwise the least.
+pub spec fn extreme(steps: [Step], link: Link, is_high: Bool) -> Int {
+  step = steps.get(link.step) else return 0
+  size = limit(step, link.adds == is_high)
+  if link.adds { size } else { -size }
+}
+
+spec fn limit(step: Step, is_upper: Bool) -> Int {
+  step.dimension.nominal + if is_upper { step.dimension.upper } else { step.dimension.lower }
+}
+
+// The links are the plan's steps, newest first, so none is counted twice.
+pub spec fn runs_back(steps: [Step], links: [Link]) -> Bool {
+  (every link in links { link.step < steps.size }) and every i in 0..links.size {
+    every j in 0..i { links[j].step > links[i].step }
+  }
+}
+
+spec fn is_real(steps: [Step], version: Version) -> Bool {
+  version.born == last_placed(steps, version.surface, version.born)
+    and version.number == times_cut(steps, version.surface, version.born)
+}
+
+// Nothing about a surface changes after the step that last placed it.
+proof fn stays_put(steps: [Step], surface: Int, time: Int) {
+  require 0 <= time <= steps.size
+
+  spec born = last_placed(steps, surface, time)
+  claim last_placed(steps, surface, born) == born
+  claim times_cut(steps, surface, born) == times_cut(steps, surface, time)
+  claim origin(steps, surface, born) == origin(steps, surface, time)
+  claim every part: Part {
+    position(steps, part, surface, born) == position(steps, part, surface, time)
+  }
+
+  if time > 0 { stays_put(steps, surface, time - 1) }
+}
+
+// No part that's made in tolerance is outside the worst case.
+pub proof fn worst_case_holds(steps: [Step], links: [Link], part: Part) {
+  require runs_back(steps, links) and is_in_tolerance(steps, part)
+  claim links.sum(link => extreme(steps, link, false)) <= stack(links, part)
+  claim stack(links, part) <= links.sum(link => extreme(steps, link, true))
+
+  sum_le(links, link => extreme(steps, link, false), link => term(link, part))
+  sum_le(links, link => term(link, part), link => extreme(steps, link, true))
+}
+
+// The part on which every link errs in the same direction, as far as it may.
+pub spec fn unlucky_part(steps: [Step], links: [Link], is_high: Bool) -> Part {
+  Part {
+    blank: [],
+    sizes: range_list(0, steps.size).map(at => {
+      limit(steps[at], links.any(link => link.step == at and link.adds == is_high))
+    }),
+  }
+}
+
+// Each end of the worst case is reached by a part that's made in tolerance.
+pub proof fn worst_case_is_reached(steps: [Step], links: [Link], is_high: Bool) {
+  require runs_back(steps, links)
+
+  spec part = unlucky_part(steps, links, is_high)
+  claim is_in_tolerance(steps, part)
+  claim stack(links, part) == links.sum(link => extreme(steps, link, is_high))
+
+  sum_same(links, link => term(link, part), link => extreme(steps, link, is_high))
 }

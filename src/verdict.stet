@@ -2,6 +2,7 @@
 import ./chain { Chain }
 import ./history { History }
 import ./length { Range }
+import ./machining { Part, allows, are_tied, is_in_tolerance, measured }
 import ./plan { Plan, Requirement }
 
 // The range is the chain's worst case.
@@ -13,18 +14,38 @@ pub data Finding { requirement: Requirement, chain: Chain, verdict: Verdict }
 pub data Analysis { plan: Plan, history: History, findings: List<Finding> }
 
 pub fn analyze(take plan: Plan) -> Analysis {
+  claim result.plan == old plan and result.findings.size == result.plan.requirements.size
+  claim history.is_history_of(result.plan, result.history)
+  claim every at, finding in result.findings {
+    finding.requirement == result.plan.requirements[at] and is_right(result.plan, finding)
+  }
+
   tracked = history.track(plan)
   findings = plan.requirements.map(requirement => judge(plan, tracked, requirement))
   Analysis { plan, history: tracked, findings }
 }
 
 fn judge(plan: Plan, tracked: History, requirement: Requirement) -> Finding {
+  proved require history.is_history_of(plan, tracked) and requirement.right < plan.surfaces.size
+  claim result.requirement == requirement and is_right(plan, result)
+
   traced = chain.trace(plan, tracked, requirement)
   if not traced.is_connected() {
     return Finding { requirement, chain: traced, verdict: :no_chain }
   }
 
   worst = chain.worst_case(plan, traced.links)
+  prove every part: Part {
+    if is_in_tolerance(plan.steps, part) {
+      worst.low <= measured(plan, part, requirement) <= worst.high
+    }
+  } by {
+    chain.worst_case_holds(plan.steps, traced.links, part)
+  }
+
+  proof chain.worst_case_is_reached(plan.steps, traced.links, false)
+  proof chain.worst_case_is_reached(plan.steps, traced.links, true)
+
   limits = requirement.dimension.range()
   fits = limits.low <= worst.low and worst.high <= limits.high
   Finding {
@@ -45,4 +66,46 @@ pub fn Analysis.passing_count(self) -> Int {
   @findings.count(finding => finding.verdict is :passes(_))
 }
 
-pub fn Analysis.all_pass(self) -> Bool { @passing_count() == @findings.size }
+pub fn Analysis.all_pass(self) -> Bool {
+  claim result == every finding in @findings { finding.verdict is :passes(_) }
+
+  @passing_count() == @findings.size
+}
+
+// What each verdict promises about real parts.
+pub spec fn is_right(plan: Plan, finding: Finding) -> Bool {
+  requirement = finding.requirement
+  is_tied = are_tied(plan, requirement)
+  match finding.verdict {
+    :passes(range) => is_tied and is_exact(plan, requirement, range) and is_safe(plan, requirement)
+    :exceeds(range) =>
+      is_tied and is_exact(plan, requirement, range) and not is_safe(plan, requirement)
+    :no_chain => not is_tied
+  }
+}
+
+// No part is scrapped for this requirement if all of its steps were in tolerance.
+spec fn is_safe(plan: Plan, requirement: Requirement) -> Bool {
+  every part: Part {
+    if is_in_tolerance(plan.steps, part) {
+      allows(requirement.dimension, measured(plan, part, requirement))
+    }
+  }
+}
+
+// Every part that's made in tolerance is in the range, and some part is at each end of it.
+spec fn is_exact(plan: Plan, requirement: Requirement, range: Range) -> Bool {
+  (every part: Part {
+    if is_in_tolerance(plan.steps, part) {
+      range.low <= measured(plan, part, requirement) <= range.high
+    }
+  })
+    and can_measure(plan, requirement, range.low)
+    and can_measure(plan, requirement, range.high)
+}
+
+spec fn can_measure(plan: Plan, requirement: Requirement, size: Int) -> Bool {
+  any part: Part {
+    is_in_tolerance(plan.steps, part) and measured(plan, part, requirement) == size
+  }
+}
