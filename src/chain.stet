@@ -62,6 +62,10 @@ pub fn trace(plan: Plan, tracked: History, requirement: Requirement) -> Chain {
   Chain { links, left_origin: left, right_origin: right }
 }
 
+pub fn Link.sign(self) -> Str {
+  if @adds { "+" } else { "-" }
+}
+
 pub fn Chain.is_connected(self) -> Bool { @left_origin == @right_origin }
 
 // Returns the least and the most that the links can add up to.

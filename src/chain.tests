@@ -9,7 +9,7 @@ fn traced(lines: Str) -> Text {
     return "{chain.left_origin.name(plan)} isn't tied to {chain.right_origin.name(plan)}"
   }
 
-  path = chain.path().map(link => "{if link.adds { "+" } else { "-" }}{link.step}").join(" ")
+  path = chain.path().map(link => "{link.sign()}{link.step}").join(" ")
   "{path} = {worst_case(plan, chain.links).text()}, {chain.canceled_steps(tracked)} canceled"
 }
 

@@ -21,5 +21,6 @@ pub data Plan {
   surfaces: List<Text>,
   steps: List<Step>,
   requirements: List<Requirement>,
-} where (every step in steps { step.surface < surfaces.size and step.datum < surfaces.size })
-  and every requirement in requirements { requirement.right < surfaces.size }
+}
+  where (every step in steps { step.surface < surfaces.size and step.datum < surfaces.size })
+    and every requirement in requirements { requirement.right < surfaces.size }

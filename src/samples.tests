@@ -33,5 +33,6 @@ pub fn plan_of(cuts: [Span], needs: [Span]) -> Plan {
     right: max(need.from, need.to),
     dimension: need.dimension(3),
   })
+
   Plan { title: "Sample", surfaces: ["a", "b", "c", "d", "e"], steps, requirements }
 }
