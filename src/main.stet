@@ -2,6 +2,7 @@
 import cli
 import io
 import system
+import ./chart
 import ./parser
 import ./plan { Plan }
 import ./report
@@ -9,9 +10,15 @@ import ./verdict
 
 // Finds the chain of cuts behind each finished dimension of a machining plan.
 type Command =
-  | check(plan: cli.FileOrDash)  // print each requirement's chain and verdict
+  | check(plan: cli.FileOrDash)       // print each requirement's chain and verdict
+  | draw(plan: cli.FileOrDash, Draw)  // draw the cuts and chains as an SVG
+
+data Draw {
+  out: cli.File?,  // save the picture here instead of printing it
+}
 
 Command is cli.Cli
+Draw is cli.Cli { out as "-o --out FILE" }
 
 type Failure = bad_input(Text) | write_failed(Text)
 
@@ -25,8 +32,14 @@ fn load(path: Path?) -> Plan {
   }
 }
 
-fn print(text: Str) {
-  io.with_stdout(add => add(text)) catch e { fail Failure.write_failed("{e}") }
+fn write(out: Path?, text: Str) {
+  io.save_or_print(out, add => add(text)) catch e { fail Failure.write_failed("{e}") }
+}
+
+fn refuse_to_overwrite(plan_path: Path?, out: Path?) {
+  (some(input), some(output)) = (plan_path, out) else return
+  is_same = io.is_same_file(input, output) catch e { fail Failure.write_failed("{e}") }
+  if is_same { fail Failure.bad_input("--out would overwrite the plan") }
 }
 
 // Returns whether every requirement passes.
@@ -34,7 +47,13 @@ fn run(command: Command) -> Bool {
   match command {
     :check(file) => {
       analysis = verdict.analyze(load(file.path()))
-      print(report.write(analysis))
+      write(none, report.write(analysis))
+      analysis.all_pass()
+    }
+    :draw(file, options) => {
+      analysis = verdict.analyze(load(file.path()))
+      refuse_to_overwrite(file.path(), options.out?.path())
+      write(options.out?.path(), chart.draw(analysis))
       analysis.all_pass()
     }
   }

@@ -1,5 +1,5 @@
 // These tests run the real main on a simulated machine.
-import server/scenarios { CommandResult, run_command }
+import server/scenarios { CommandResult, check_all_or_nothing, read_file, run_command }
 
 const screw_plan: Str = embed "../examples/bone-screw.plan"
 const screw_report: Str = embed "../examples/bone-screw.txt"
@@ -42,4 +42,26 @@ test "a plan that can't be read gives 2, and no verdicts" with scenarios {
     expect run_command("check -")
       == refusal("the plan has no `need` line, so there's nothing to check")
   })
+}
+
+test "draw prints or saves the same picture, and exits as check does" with scenarios {
+  with_tool(() => {
+    printed = run_command("draw screw")
+    expect printed.exit_code == 1 and printed.stdout.starts_with("<svg")
+    expect run_command("draw screw -o out.svg") == CommandResult { exit_code: 1 }
+    expect read_file("out.svg") == printed.stdout
+    expect run_command("draw spacer").exit_code == 0
+  })
+}
+
+test "draw won't overwrite the plan, and gives 3 if it can't save" with scenarios {
+  with_tool(() => {
+    expect run_command("draw spacer -o ./spacer") == refusal("--out would overwrite the plan")
+    expect read_file("spacer") == spacer_plan
+    expect run_command("draw spacer -o missing/out.svg").exit_code == 3
+  })
+}
+
+test "whatever fails, no picture is left half written" with scenarios {
+  with_tool(() => check_all_or_nothing("draw spacer -o out.svg"))
 }

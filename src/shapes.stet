@@ -1,0 +1,114 @@
+// Draws surface lines and the arrows between them. Numbers here are pixels.
+import markup
+import unicode
+import ./diagram { Arrow }
+import ./history { Version }
+import ./packing { Label, Span }
+import ./verdict { Analysis }
+
+pub const row_height = 46
+const head_length = 10
+const label_margin = 28  // keeps a label clear of the version and the arrowhead at each end
+const name_margin = 12
+
+// The style sheet asks for a monospaced font, whose characters are about 0.6 of its size wide.
+pub fn text_width(text: Str, font_size: Int = 12) -> Int {
+  (unicode.display_width(text) * font_size * 61).ceil_div(100)
+}
+
+// Where each surface's line is drawn, and the width of them all with their names.
+pub data Columns { lines: List<Int>, width: Int }
+
+pub fn Columns.fitting(names: [Text], arrows: [Arrow]) -> Columns {
+  var labels =
+    arrows.map(arrow => Label { span: arrow.span(), width: label_width(arrow) + 2 * label_margin })
+  halves = names.map(name => text_width(name).ceil_div(2) + name_margin)
+  for right in 1..names.size {
+    labels.push(Label {
+      span: Span.between(right - 1, right),
+      width: halves[right - 1] + halves[right],
+    })
+  }
+
+  lines = packing.line_positions(labels, names.size).map(position => halves[0] + position)
+  Columns { lines, width: lines[names.size - 1] + halves[names.size - 1] }
+}
+
+fn label_width(arrow: Arrow) -> Int { max(text_width(arrow.caption), text_width(arrow.size)) }
+
+// The height of what `figure` draws.
+pub fn figure_height(arrows: [Arrow]) -> Int {
+  last_row = arrows.map(arrow => arrow.row).max() else 0
+  row_middle(last_row) + row_height / 2 + 4
+}
+
+fn row_middle(row: Int) -> Int { 44 + row * row_height }
+
+// Draws the named surface lines with the arrows on them, down and to the right of the origin.
+pub fn figure(analysis: Analysis, columns: Columns, arrows: [Arrow]) -> Html {
+  var svg: Html = ""
+  bottom = figure_height(arrows)
+  for surface, x in columns.lines {
+    svg.add("<text class='middle quiet' x='{x}' y='12'>{analysis.plan.surfaces[surface]}</text>\n")
+    svg.add("<line class='surface' x1='{x}' y1='20' x2='{x}' y2='{bottom}'/>\n")
+  }
+
+  for arrow in arrows { svg.add(draw_arrow(analysis, columns, arrow)) }
+  svg
+}
+
+fn draw_arrow(analysis: Analysis, columns: Columns, arrow: Arrow) -> Html {
+  from = columns.lines[arrow.from.surface]
+  to = columns.lines[arrow.to.surface]
+  y = row_middle(arrow.row)
+  direction = (to - from).sign()
+  tail = from + direction * marker_radius(arrow.from)
+  tip = to - direction * marker_radius(arrow.to)
+
+  // The shaft stops inside each head, so that a thick one doesn't blunt the point.
+  inset = direction * (head_length - 1)
+  parts: List<Html> = match arrow.kind {
+    :step => [shaft(tail, tip - inset, y), head(tip, y, direction)]
+    :requirement => [
+      shaft(tail + inset, tip - inset, y),
+      head(tip, y, direction),
+      head(tail, y, -direction),
+    ]
+    :gap => [shaft(tail, tip, y)]
+  }
+
+  ends = [arrow.from, arrow.to].map(version => {
+    is_finished = version == analysis.history.finished[version.surface]
+    marker(version, is_finished, columns.lines[version.surface], y)
+  })
+
+  "<g class='{arrow.kind.name} {arrow.tone.name}'>{label(arrow, (from + to) / 2, y)}{parts}{ends}</g>\n"
+}
+
+// The caption goes above the shaft and the size below, on paper that hides any line behind them.
+fn label(arrow: Arrow, x: Int, y: Int) -> Html {
+  width = label_width(arrow) + 6
+  Html.join([
+    "<rect class='paper' x='{x - width / 2}' y='{y - 18}' width='{width}' height='36'/>",
+    "<text class='middle strong' x='{x}' y='{y - 6}'>{arrow.caption}</text>",
+    "<text class='middle' x='{x}' y='{y + 15}'>{arrow.size}</text>",
+  ])
+}
+
+fn shaft(from: Int, to: Int, y: Int) -> Html {
+  "<line class='shaft' x1='{from}' y1='{y}' x2='{to}' y2='{y}'/>"
+}
+
+fn head(tip: Int, y: Int, direction: Int) -> Html {
+  "<path class='solid' d='M{tip} {y} l{-direction * head_length} -5 v10 z'/>"
+}
+
+// A version is its number in a circle, which stretches if the number is long.
+fn marker(version: Version, is_finished: Bool, x: Int, y: Int) -> Html {
+  radius = marker_radius(version)
+  state = if is_finished { "finished" } else { "gone" }
+  ring: Html = "<rect x='{x - radius}' y='{y - 9}' width='{2 * radius}' height='18' rx='9'/>"
+  "<g class='version {state}'>{ring}<text x='{x}' y='{y + 4}'>{version.number}</text></g>"
+}
+
+fn marker_radius(version: Version) -> Int { max(9, text_width("{version.number}", 11) / 2 + 3) }
