@@ -2,6 +2,7 @@
 import ./chain { Chain }
 import ./history { Version }
 import ./packing { Span }
+import ./plan { Surface }
 import ./verdict { Analysis, Finding, Verdict }
 import ./wording
 
@@ -19,6 +20,7 @@ pub data Arrow {
   size: Text,
   tone: Tone = :plain,
   row: Int = 0,
+  turn: Surface? = none,  // where the chain drops to this arrow from the row above
 }
 
 pub fn Arrow.span(self) -> Span { Span.between(@from.surface, @to.surface) }
@@ -52,7 +54,7 @@ pub fn plan_arrows(analysis: Analysis) -> List<Arrow> {
 pub fn chain_arrows(analysis: Analysis, finding: Finding) -> List<Arrow> {
   requirement = finding.requirement
   var legs = chain_legs(analysis, finding.chain)
-  var stops: List<Size> = [requirement.left]
+  var stops: List<Surface> = [requirement.left]
   for at, leg in legs {
     stops.push(if leg.from.surface == stops[at] { leg.to.surface } else { leg.from.surface })
   }
@@ -60,6 +62,7 @@ pub fn chain_arrows(analysis: Analysis, finding: Finding) -> List<Arrow> {
   for at, row in packing.walk_rows(stops) {
     legs[at].row = row + 1
     legs[at].tone = tone_of(finding.verdict)
+    if at > 0 and legs[at - 1].row != legs[at].row { legs[at].turn = stops[at] }
   }
 
   legs.insert(0, Arrow {

@@ -20,6 +20,13 @@ test "the plan's arrows are highlighted where they're in a chain that exceeds" {
   ]
 }
 
+test "a chain is joined up where it turns back" {
+  analysis = verdict.analyze(parser.parse(screw_plan))
+  arrows = chain_arrows(analysis, analysis.findings[3])
+  expect arrows.filter_map(arrow => (arrow.row, analysis.plan.surfaces[try arrow.turn]))
+    == [(2, "tip"), (3, "crown")]
+}
+
 test "a broken chain shows both trails, and the gap between them" {
   analysis = verdict.analyze(parser.parse("""
     surfaces a b c d

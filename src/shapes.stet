@@ -6,7 +6,8 @@ import ./history { Version }
 import ./packing { Label, Span }
 import ./verdict { Analysis }
 
-pub const row_height = 46
+pub const row_height = 50
+const marker_size = 18
 const head_length = 10
 const label_margin = 28  // keeps a label clear of the version and the arrowhead at each end
 const name_margin = 12
@@ -67,7 +68,7 @@ fn draw_arrow(analysis: Analysis, columns: Columns, arrow: Arrow) -> Html {
 
   // The shaft stops inside each head, so that a thick one doesn't blunt the point.
   inset = direction * (head_length - 1)
-  parts: List<Html> = match arrow.kind {
+  var parts: List<Html> = match arrow.kind {
     :step => [shaft(tail, tip - inset, y), head(tip, y, direction)]
     :requirement => [
       shaft(tail + inset, tip - inset, y),
@@ -76,6 +77,8 @@ fn draw_arrow(analysis: Analysis, columns: Columns, arrow: Arrow) -> Html {
     ]
     :gap => [shaft(tail, tip, y)]
   }
+
+  if arrow.turn is some(surface) { parts.push(drop(columns.lines[surface], y)) }
 
   ends = [arrow.from, arrow.to].map(version => {
     is_finished = version == analysis.history.finished[version.surface]
@@ -99,6 +102,11 @@ fn shaft(from: Int, to: Int, y: Int) -> Html {
   "<line class='shaft' x1='{from}' y1='{y}' x2='{to}' y2='{y}'/>"
 }
 
+// Joins a version to itself in the row above.
+fn drop(x: Int, y: Int) -> Html {
+  "<line class='shaft' x1='{x}' y1='{y - row_height + marker_size / 2}' x2='{x}' y2='{y}'/>"
+}
+
 fn head(tip: Int, y: Int, direction: Int) -> Html {
   "<path class='solid' d='M{tip} {y} l{-direction * head_length} -5 v10 z'/>"
 }
@@ -107,8 +115,11 @@ fn head(tip: Int, y: Int, direction: Int) -> Html {
 fn marker(version: Version, is_finished: Bool, x: Int, y: Int) -> Html {
   radius = marker_radius(version)
   state = if is_finished { "finished" } else { "gone" }
-  ring: Html = "<rect x='{x - radius}' y='{y - 9}' width='{2 * radius}' height='18' rx='9'/>"
+  half = marker_size / 2
+  ring: Html = "<rect x='{x - radius}' y='{y - half}' width='{2 * radius}' height='{marker_size}' rx='{half}'/>"
   "<g class='version {state}'>{ring}<text x='{x}' y='{y + 4}'>{version.number}</text></g>"
 }
 
-fn marker_radius(version: Version) -> Int { max(9, text_width("{version.number}", 11) / 2 + 3) }
+fn marker_radius(version: Version) -> Int {
+  max(marker_size / 2, text_width("{version.number}", 11) / 2 + 3)
+}
