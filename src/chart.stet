@@ -1,6 +1,7 @@
 // Lays out the SVG: a card for the whole plan, and then one for each requirement.
 import markup
 import ./diagram { Arrow, Tone }
+import ./panel { Panel }
 import ./shapes { Columns, text_width }
 import ./verdict { Analysis, Finding }
 import ./wording
@@ -11,7 +12,7 @@ const title_height = 76
 const heading_height = 34
 const badge_width = 96
 
-data Card { badge: Text, heading: Text, tone: Tone, arrows: List<Arrow> }
+data Card { badge: Text, heading: Text, tone: Tone, arrows: List<Arrow>, panel: Panel }
 
 pub fn draw(analysis: Analysis) -> Text {
   var cards: List<Card> = [plan_card(analysis)]
@@ -49,6 +50,7 @@ fn plan_card(analysis: Analysis) -> Card {
     heading: "what each cut is measured from",
     tone: :plain,
     arrows: diagram.plan_arrows(analysis),
+    panel: panel.key(),
   }
 }
 
@@ -58,17 +60,21 @@ fn finding_card(analysis: Analysis, finding: Finding) -> Card {
     heading: wording.requirement_title(analysis.plan, finding.requirement),
     tone: diagram.tone_of(finding.verdict),
     arrows: diagram.chain_arrows(analysis, finding),
+    panel: panel.for_finding(analysis, finding),
   }
 }
 
 fn Card.width(self, columns: Columns) -> Int {
-  max(columns.width, badge_width + text_width(@heading, 14)) + 2 * margin
+  max(columns.width + margin + @panel.width, badge_width + text_width(@heading, 14)) + 2 * margin
 }
 
-fn Card.height(self) -> Int { heading_height + shapes.figure_height(@arrows) + margin }
+fn Card.height(self) -> Int {
+  heading_height + max(shapes.figure_height(@arrows), @panel.height) + margin
+}
 
 fn Card.draw(self, analysis: Analysis, columns: Columns, width: Int) -> Html {
   figure = shifted(margin, heading_height + 10, shapes.figure(analysis, columns, @arrows))
+  notes = shifted(columns.width + 2 * margin, heading_height + 10, @panel.svg)
   """
     <rect class='card {@tone.name}' width='{width}' height='{@height()}'/>
     <g class='{@tone.name}'>
@@ -77,7 +83,7 @@ fn Card.draw(self, analysis: Analysis, columns: Columns, width: Int) -> Html {
     <text class='middle reversed' x='{badge_width / 2}' y='21'>{@badge}</text>
     <text class='heading' x='{badge_width + 14}' y='22'>{@heading}</text>
     </g>
-    {figure}
+    {figure}{notes}
     """
 }
 

@@ -28,6 +28,11 @@ test "each requirement has one card, with its verdict's badge and color" (
     card = cards[2 + at]
     expect card.starts_with(tone) and card.contains(badge)
     expect card.count("<g class='step {tone}'>") == finding.chain.links.size
+    expect card.contains(wording.explanation(analysis, finding))
+    if finding.verdict.worst_case() is some(worst) {
+      expect card.contains("worst case  {worst.text()}")
+    }
+
     expect card.contains("passing") == (finding.verdict is :passes(_))
   }
 }

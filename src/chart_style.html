@@ -4,6 +4,7 @@ text { font: 12px "DejaVu Sans Mono", Menlo, Consolas, monospace; fill: currentC
 .heading { font-size: 14px; font-weight: bold }
 .middle { text-anchor: middle }
 .strong { font-weight: bold }
+.note { white-space: pre }
 .plain { color: #26323f }
 .quiet { color: #5d6977 }
 .passing { color: #19724a }
@@ -16,6 +17,7 @@ text { font: 12px "DejaVu Sans Mono", Menlo, Consolas, monospace; fill: currentC
 .tint { fill: currentColor; fill-opacity: 0.1 }
 .solid { fill: currentColor }
 .surface { stroke: #c3cad3 }
+.limit { stroke: #26323f; stroke-dasharray: 2 2 }
 .shaft { stroke: currentColor; stroke-width: 1.5 }
 .exceeding .shaft { stroke-width: 3 }
 .gap .shaft { stroke-dasharray: 5 5 }
