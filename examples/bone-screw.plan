@@ -13,8 +13,8 @@ cut 40 tip       from underhead 27    ±0.05  // part off
 cut 50 runout    from tip       20    ±0.1   // whirl the thread
 cut 60 crown     from underhead 5     ±0.02  // grind away the face that 20 and 30 used
 
-need tip    to crown     32  ±0.1     overall length
-need neck   to underhead 4   ±0.1     neck length
-need socket to crown     2.8 ±0.05    socket depth
-need runout to neck      3   +0.3/-0.2 plain shank
-need tip    to mark      10  ±0.5     depth mark
+need tip    to crown     32  ±0.1      as overall length
+need neck   to underhead 4   ±0.1      as neck length
+need socket to crown     2.8 ±0.05     as socket depth
+need runout to neck      3   +0.3/-0.2 as plain shank
+need tip    to mark      10  ±0.5      as depth mark

@@ -13,7 +13,7 @@ table Keyword | form: Str {
   surfaces    | "surfaces NAME NAME ..."
   stock       | "stock SURFACE from DATUM SIZE TOLERANCE"
   cut         | "cut OPERATION SURFACE from DATUM SIZE TOLERANCE"
-  need        | "need SURFACE to SURFACE SIZE TOLERANCE [NAME]"
+  need        | "need SURFACE to SURFACE SIZE TOLERANCE [as NAME]"
 }
 
 // What has been read so far.
@@ -74,8 +74,12 @@ fn Draft.read_line(edit self, line: Str) {
     (:cut, [operation, surface, "from", datum, size, tolerance]) => {
       @add_step(:cut(operation), surface, datum, length.parse_dimension(size, tolerance))
     }
-    (:need, [one, "to", other, size, tolerance, ..]) => {
-      @add_requirement(words[6..].join(" "), one, other, length.parse_dimension(size, tolerance))
+    (:need, [one, "to", other, size, tolerance]) => {
+      @add_requirement("", one, other, length.parse_dimension(size, tolerance))
+    }
+    // Without the `as`, the unit in "±5 um" would be read as a name, and 5 mm would be allowed.
+    (:need, [one, "to", other, size, tolerance, "as", _, ..]) => {
+      @add_requirement(words[7..].join(" "), one, other, length.parse_dimension(size, tolerance))
     }
     else => fail Mistake { message: "expected `{keyword.form}`" }
   }

@@ -8,7 +8,7 @@ const sample = """
 
   stock tip from head 42 ±0.5
   cut 10 shoulder from tip 30 +0.02/-0.01  // turned
-  need tip to shoulder 30 +-0.05 shank length
+  need tip to shoulder 30 +-0.05 as shank length
   """
 
 test "every kind of line is read" {
@@ -58,8 +58,8 @@ test "a line of the wrong shape is refused, with its number" {
   expect complaint("drill a") == "expected part, surfaces, stock, cut or need, but found `drill`"
   expect complaint(each("cut a from b 1 ±1", "cut 10 a from b 1 ±1 ±2", "cut 10 a from b 1"))
     == "expected `cut OPERATION SURFACE from DATUM SIZE TOLERANCE`"
-  expect complaint("\n\nneed a b 1 ±1")
-    == "expected `need SURFACE to SURFACE SIZE TOLERANCE [NAME]`"
+  expect complaint(each("\n\nneed a b 1 ±1", "need a to b 1 ±5 um", "need a to b 1 ±1 as"))
+    == "expected `need SURFACE to SURFACE SIZE TOLERANCE [as NAME]`"
   expect complaint("need a to b 1 ±0.0001") == length.Problem.bad_length.message
   expect complaint("part \u{1b}[2J") == "the line has a control character"
   expect complaint("part one\npart two") == "the part already has a title"
