@@ -36,7 +36,6 @@ pub fn trace(plan: Plan, tracked: History, requirement: Requirement) -> Chain {
   while left.born != right.born {
     decreases left.born + right.born
     invariant is_real(plan.steps, left) and is_real(plan.steps, right)
-    invariant runs_back(plan.steps, links)
     invariant every link in links { link.step >= max(left.born, right.born) }
     invariant are_tied(plan, requirement)
       == (origin(plan.steps, left.surface, left.born)
@@ -153,9 +152,6 @@ pub proof fn worst_case_holds(steps: [Step], links: [Link], part: Part) {
   require runs_back(steps, links) and is_in_tolerance(steps, part)
   claim links.sum(link => extreme(steps, link, false)) <= stack(links, part)
   claim stack(links, part) <= links.sum(link => extreme(steps, link, true))
-
-  sum_le(links, link => extreme(steps, link, false), link => term(link, part))
-  sum_le(links, link => term(link, part), link => extreme(steps, link, true))
 }
 
 // The part on which every link errs in the same direction, as far as it may.

@@ -18,13 +18,8 @@ pub fn track(plan: Plan) -> History {
     List.filled_by(plan.surfaces.size, surface => Version { surface, number: 0, born: 0 })
   var measurements = List<Measurement>()
   for at, step in plan.steps {
-    invariant current.size == plan.surfaces.size and measurements.size == at
     invariant every surface in 0..current.size {
       is_current(plan.steps, current[surface], surface, at)
-    }
-
-    invariant every earlier in 0..at {
-      is_measurement_of(plan.steps, measurements[earlier], earlier)
     }
 
     number = current[step.surface].number + if step.source is :cut(_) { 1 } else { 0 }

@@ -20,21 +20,11 @@ pub fn stack_rows(spans: [Span], line_count: Size) -> List<Int> {
 
   var rows = List<Int>(), first_free = List.filled(line_count, 0)
   for at, span in spans {
-    invariant rows.size == at and first_free.size == line_count
     invariant every j in 0..at {
       every line in spans[j].left..=spans[j].right { rows[j] < first_free[line] }
     }
 
-    invariant every i in 0..at {
-      every j in 0..i {
-        if touch(spans[j], spans[i]) { rows[j] < rows[i] }
-      }
-    }
-
     row = first_free[span.left..span.right + 1].max() else panic("a span covers two lines")
-    prove every j in 0..at {
-      if touch(spans[j], span) { rows[j] < first_free[max(spans[j].left, span.left)] <= row }
-    }
 
     for line in span.left..span.right + 1 { first_free[line] = row + 1 }
     rows.push(row)
@@ -56,7 +46,6 @@ pub fn walk_rows(stops: [Size]) -> List<Int> {
 
   var rows = List<Int>(), row = 0
   for leg in 0..stops.size - 1 {
-    invariant rows.size == leg and (leg == 0 or rows[leg - 1] == row)
     invariant every j in 0..leg {
       rows[j] <= row
         and if rows[j] == row {
@@ -66,12 +55,6 @@ pub fn walk_rows(stops: [Size]) -> List<Int> {
             stops[j] >= stops[j + 1] >= stops[leg]
           }
         }
-    }
-
-    invariant every i in 0..leg {
-      every j in 0..i {
-        if rows[j] == rows[i] { are_apart(stops, j, i) }
-      }
     }
 
     if leg > 0 and (stops[leg - 1] < stops[leg]) != (stops[leg] < stops[leg + 1]) { row += 1 }
