@@ -20,6 +20,8 @@ pub fn analyze(take plan: Plan) -> Analysis {
     finding.requirement == result.plan.requirements[at] and is_right(result.plan, finding)
   }
 
+  claim every finding in result.findings { has_its_chain(result.plan, finding) }
+
   tracked = history.track(plan)
   findings = plan.requirements.map(requirement => judge(plan, tracked, requirement))
   Analysis { plan, history: tracked, findings }
@@ -28,6 +30,7 @@ pub fn analyze(take plan: Plan) -> Analysis {
 fn judge(plan: Plan, tracked: History, requirement: Requirement) -> Finding {
   proved require history.is_history_of(plan, tracked) and requirement.right < plan.surfaces.size
   claim result.requirement == requirement and is_right(plan, result)
+  claim has_its_chain(plan, result)
 
   traced = chain.trace(plan, tracked, requirement)
   if not traced.is_connected() {
@@ -82,6 +85,15 @@ pub spec fn is_right(plan: Plan, finding: Finding) -> Bool {
       is_tied and is_exact(plan, requirement, range) and not is_safe(plan, requirement)
     :no_chain => not is_tied
   }
+}
+
+// The chain that's shown is what makes up the dimension on every part, with no step in it twice.
+pub spec fn has_its_chain(plan: Plan, finding: Finding) -> Bool {
+  links = finding.chain.links
+  chain.runs_back(plan.steps, links)
+    and (finding.verdict is :no_chain or every part: Part {
+      measured(plan, part, finding.requirement) == chain.stack(links, part)
+    })
 }
 
 // No part is scrapped for this requirement if all of its steps were in tolerance.
