@@ -18,4 +18,19 @@
    adds nothing, so a good plan is never shown as failing.
 4. A requirement with no connecting chain is never shown as passing.
 5. The picture says what the report says, and highlights each chain that could exceed its allowance.
-6. No arrow in the picture hides another.
+6. No arrow or label in the picture hides another.
+
+## Other rules
+- A cut lands on the side of its datum that the list of surfaces gives, so that order has to hold
+  for every version of them. A size can be zero, but not negative.
+- A surface that's used before any cut has made it is taken to be a surface of the blank.
+- Cuts may share an operation's name. They still count as separate cuts, each with its own error.
+- `surfaces` can go on over several lines. A surface has to be listed before it's named elsewhere.
+- `stock` lines come before the first cut. Each has to place a surface that no earlier one names, so
+  the blank can't be given two sizes that disagree.
+- A `need` is about the finished part wherever it's written, and may name its surfaces in either order.
+- A length that isn't a whole number of micrometers is refused, as is one beyond 64 bits.
+- In an uneven tolerance the upper deviation comes first, and each has a sign unless it's zero.
+- A plan with no `need` is refused, so that it can't look like one that passes.
+- A plan with a mistake gives only the first mistake and its line, with no report or picture.
+- `draw` refuses to save over the plan that it's reading by name.

@@ -3,6 +3,7 @@ import server/scenarios { CommandResult, check_all_or_nothing, read_file, run_co
 
 const screw_plan: Str = embed "../examples/bone-screw.plan"
 const screw_report: Str = embed "../examples/bone-screw.txt"
+const screw_picture: Str = embed "../examples/bone-screw.svg"
 const spacer_plan = "part Spacer\nsurfaces a b\ncut 10 b from a 5 ±0.01\nneed a to b 5 ±0.02\n"
 
 fn with_tool(scene: fn()) {
@@ -46,10 +47,9 @@ test "a plan that can't be read gives 2, and no verdicts" with scenarios {
 
 test "draw prints or saves the same picture, and exits as check does" with scenarios {
   with_tool(() => {
-    printed = run_command("draw screw")
-    expect printed.exit_code == 1 and printed.stdout.starts_with("<svg")
+    expect run_command("draw screw") == CommandResult { exit_code: 1, stdout: screw_picture }
     expect run_command("draw screw -o out.svg") == CommandResult { exit_code: 1 }
-    expect read_file("out.svg") == printed.stdout
+    expect read_file("out.svg") == screw_picture
     expect run_command("draw spacer").exit_code == 0
   })
 }
