@@ -54,7 +54,7 @@ wherever its datum is at that moment.
 - The verdict is NO CHAIN just when the two surfaces trace back to different surfaces of the blank.
 - A chain's steps add up to the finished dimension on every part, and none is in it twice.
 - Each cut is recorded against the version of its datum that existed at the time.
-- The word PASS and the green color are chosen for a passing verdict and no other.
+- The word PASS is chosen for a passing verdict and no other.
 - The rows that are chosen for arrows keep them from overlapping, and keep cuts that touch the same
   surface in order.
 
