@@ -1,3 +1,5 @@
+import ./model
+
 test "a tolerance can be even or uneven" {
   expect parse_dimension("12.5", each("±0.05", "+-0.05", "+/-0.050", "+0.05/-0.05")).range()
     == Range { low: 12_450, high: 12_550 }
@@ -30,4 +32,10 @@ test "lengths are shown to the micrometer" {
 
 test "a dimension reads back as it's shown" (dimension: Dimension) {
   expect parse_dimension(millimeters(dimension.nominal), dimension.tolerance_text()) == dimension
+}
+
+test "any length is shown digit for digit, even past 64 bits" (dimension: Dimension, count: u16) {
+  sum = i128(dimension.lower) * count
+  expect millimeters(sum) == model.millimeters(sum)
+  expect dimension.tolerance_text() == model.tolerance(dimension)
 }

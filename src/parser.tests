@@ -1,4 +1,5 @@
 import ./length { Dimension }
+import ./samples
 
 const sample = """
   // A pin with a shoulder.
@@ -38,6 +39,10 @@ test "every kind of line is read" {
       },
     ],
   }
+}
+
+test "any plan reads back as it was written" (sketch: samples.Sketch) {
+  expect parse(samples.text_of(sketch.plan())) == sketch.plan()
 }
 
 test "a file from Windows, or with tabs, reads the same" {

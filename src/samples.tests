@@ -1,5 +1,6 @@
 // Builds plans for generated tests. There are few surfaces, so that they're often cut again.
 import ./length { Dimension }
+import ./model
 import ./plan { Plan, Requirement, Step }
 
 pub type Place = Int where 0 <= it <= 4
@@ -36,3 +37,71 @@ pub fn plan_of(cuts: [Span], needs: [Span]) -> Plan {
 
   Plan { title: "Sample", surfaces: ["a", "b", "c", "d", "e"], steps, requirements }
 }
+
+// How far a requirement's limit is beyond its worst case, in micrometers. It's near zero, so that
+// long chains pass as often as they exceed, and are seldom centered.
+type Slack = Int where -3 <= it <= 9
+
+// A name has this many characters more than it needs, which may be twice the usual width.
+data Padding { size: Int, is_wide: Bool } where 0 <= size <= 40
+
+data Cut { span: Span, is_stock: Bool, offset: Deviation, name: Padding }
+data Need { span: Span, below: Slack, above: Slack, name: Padding? }
+
+// A plan with all that a planner can write: stock, uneven tolerances, and names of any length.
+pub data Sketch { title: Padding, surfaces: [Padding; 5], cuts: List<Cut>, needs: [Need; 3] }
+
+fn Padding.after(self, start: Str) -> Text {
+  start + (if @is_wide { "面" } else { "x" }).repeat(@size)
+}
+
+pub fn Sketch.plan(self) -> Plan {
+  cuts = @cuts.first_items(16)
+  var plan = plan_of(cuts.map(cut => cut.span), @needs.map(need => need.span))
+  plan.title = @title.after("Part")
+  for at, name in @surfaces { plan.surfaces[at] = name.after(plan.surfaces[at]) }
+
+  for at, cut in cuts {
+    // The parser refuses stock that follows a cut, or that moves a surface which is in use.
+    can_be_stock = plan.steps[..at].all(earlier => {
+      earlier.source is :stock and earlier.surface != cut.span.to and earlier.datum != cut.span.to
+    })
+
+    operation = cut.name.after("{at / 2}")
+    plan.steps[at].source = if cut.is_stock and can_be_stock { :stock } else { :cut(operation) }
+    plan.steps[at].dimension.nominal += cut.offset
+  }
+
+  for at, need in @needs {
+    plan.requirements[at].name = need.name.map(name => name.after("press fit")) else ""
+    plan.requirements[at].dimension = need.aimed(plan, plan.requirements[at])
+  }
+
+  plan
+}
+
+fn Need.aimed(self, plan: Plan, requirement: Requirement) -> Dimension {
+  worst = model.solve(plan, requirement).worst_case(plan) else return requirement.dimension
+  nominal = requirement.dimension.nominal
+  lower = Int(worst.low) - @below - nominal
+  Dimension { nominal, lower, upper: max(lower, Int(worst.high) + @above - nominal) }
+}
+
+// Writes a plan as a planner would.
+pub fn text_of(plan: Plan) -> Text {
+  names = plan.surfaces
+  var lines: List<Text> = ["part {plan.title}", "surfaces {names.join(" ")}"]
+  for step in plan.steps {
+    start: Text = if step.source is :cut(operation) { "cut {operation}" } else { "stock" }
+    lines.push("{start} {names[step.surface]} from {names[step.datum]} {written(step.dimension)}")
+  }
+
+  for need in plan.requirements {
+    name: Text = if need.name.is_empty() { "" } else { " as {need.name}" }
+    lines.push("need {names[need.left]} to {names[need.right]} {written(need.dimension)}{name}")
+  }
+
+  lines.join("\n")
+}
+
+fn written(size: Dimension) -> Text { "{model.millimeters(size.nominal)} {model.tolerance(size)}" }

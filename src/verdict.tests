@@ -1,5 +1,6 @@
+import ./model
 import ./parser
-import ./samples { Span }
+import ./samples { Sketch, Span }
 
 // Judges a requirement on a chain that runs from 29.970 to 30.030.
 fn verdict_for(dimension: Str) -> Verdict {
@@ -27,41 +28,23 @@ test "a requirement with no chain doesn't pass, however loose it is" {
   expect analysis.findings[0].verdict == :no_chain and not analysis.all_pass()
 }
 
-// The model knows nothing of versions or trails. It keeps each surface's position as a sum of
-// unknowns, with one for each surface of the blank and then one for each cut, and subtracts.
-fn model_terms(plan: Plan, requirement: Requirement) -> List<Int> {
-  unknowns = plan.surfaces.size + plan.steps.size
-  var positions = List.filled_by(plan.surfaces.size, _ => List.filled(unknowns, 0))
-  for surface in 0..plan.surfaces.size { positions[surface][surface] = 1 }
-  for at, step in plan.steps {
-    var position = copy positions[step.datum]
-    position[plan.surfaces.size + at] = if step.surface > step.datum { 1 } else { -1 }
-    positions[step.surface] = position
+fn expect_plain_algebra(plan: Plan) {
+  analysis = analyze(plan)
+  for at, requirement in plan.requirements {
+    finding = analysis.findings[at]
+    answer = model.solve(plan, requirement)
+    expect finding.verdict.worst_case() == answer.worst_case(plan)
+    expect (finding.verdict is :passes(_)) == (model.verdict(plan, requirement) == "PASS")
+    expect finding.chain.path().map(link => (Int(link.step), if link.adds { 1 } else { -1 }))
+      == answer.steps().map(step => (step, answer.factor(step)))
+    expect finding.chain.canceled_steps(analysis.history) == answer.shared_count()
   }
-
-  List.filled_by(unknowns, at => positions[requirement.right][at] - positions[requirement.left][at])
 }
 
 test "chains and verdicts agree with plain algebra" (cuts: List<Span>, need: Span) {
-  plan = samples.plan_of(cuts, [need])
-  finding = analyze(plan).findings[0]
-  terms = model_terms(plan, plan.requirements[0])
-  if terms[..plan.surfaces.size].any(term => term != 0) {
-    expect finding.verdict == :no_chain
-    return
-  }
+  expect_plain_algebra(samples.plan_of(cuts, [need]))
+}
 
-  var low = 0, high = 0, used = List<Int>()
-  for at, term in terms[plan.surfaces.size..] {
-    size = plan.steps[at].dimension
-    low += min(term * (size.nominal + size.lower), term * (size.nominal + size.upper))
-    high += max(term * (size.nominal + size.lower), term * (size.nominal + size.upper))
-    if term != 0 { used.push(at) }
-  }
-
-  wanted = plan.requirements[0].dimension
-  fits = wanted.nominal + wanted.lower <= low and high <= wanted.nominal + wanted.upper
-  expect finding.chain.path().map(link => Int(link.step)).sorted() == used
-  expect finding.verdict.worst_case() == Range { low, high }
-  expect (finding.verdict is :passes(_)) == fits
+test "they agree with stock too, and where a limit is within micrometers" (sketch: Sketch) {
+  expect_plain_algebra(sketch.plan())
 }

@@ -1,0 +1,77 @@
+// Works out a requirement by plain algebra, for the tests to compare with. It knows nothing of
+// versions or trails. It keeps each surface's position as a sum of unknowns, and subtracts.
+import ./length { Dimension, Range }
+import ./plan { Plan, Requirement, Surface }
+
+// A surface of the blank, plus each step's size times its factor, which is -1, 0 or 1.
+pub data Position { origin: Surface, factors: List<Int> }
+
+pub data Answer { left: Position, right: Position }
+
+pub fn solve(plan: Plan, requirement: Requirement) -> Answer {
+  var positions = List.filled_by(plan.surfaces.size, origin => Position {
+    origin,
+    factors: List.filled(plan.steps.size, 0),
+  })
+
+  for at, step in plan.steps {
+    var position = copy positions[step.datum]
+    position.factors[at] = if step.surface > step.datum { 1 } else { -1 }
+    positions[step.surface] = position
+  }
+
+  Answer { left: positions[requirement.left], right: positions[requirement.right] }
+}
+
+// How much the dimension grows when that step's size does.
+pub fn Answer.factor(self, step: Int) -> Int { @right.factors[step] - @left.factors[step] }
+
+// The steps that affect the dimension: back from the left end, and then forward to the right one.
+pub fn Answer.steps(self) -> List<Int> {
+  used = List.filled_by(@left.factors.size, at => Int(at)).filter(at => @factor(at) != 0)
+  used.filter(at => @left.factors[at] != 0).reversed() + used.filter(at => @right.factors[at] != 0)
+}
+
+pub fn Answer.shared_count(self) -> Int {
+  List.filled_by(@left.factors.size, at => @left.factors[at] * @right.factors[at]).sum()
+}
+
+// Returns none if the dimension depends on where the blank's surfaces happened to lie.
+pub fn Answer.worst_case(self, plan: Plan) -> Range? {
+  if @left.origin != @right.origin { return none }
+  var total = Range { low: 0, high: 0 }
+  for at, step in plan.steps {
+    size = step.dimension
+    ends =
+      [size.lower, size.upper].map(deviation => { @factor(at) * (i128(size.nominal) + deviation) })
+    total.low += min(ends[0], ends[1])
+    total.high += max(ends[0], ends[1])
+  }
+
+  total
+}
+
+pub fn limits(requirement: Requirement) -> Range {
+  size = requirement.dimension
+  Range { low: i128(size.nominal) + size.lower, high: i128(size.nominal) + size.upper }
+}
+
+pub fn verdict(plan: Plan, requirement: Requirement) -> Str {
+  worst = solve(plan, requirement).worst_case(plan) else return "NO CHAIN"
+  allowed = limits(requirement)
+  if allowed.low <= worst.low and worst.high <= allowed.high { "PASS" } else { "EXCEEDS" }
+}
+
+// Writes a length by moving its decimal point.
+pub fn millimeters(microns: i128) -> Text {
+  var digits = "{microns}".trim_prefix("-").pad_start(4, '0')
+  digits.insert(digits.size - 3, ".")
+  if microns < 0 { "-{digits}" } else { digits }
+}
+
+pub fn tolerance(size: Dimension) -> Text {
+  if i128(size.upper) == -i128(size.lower) { return "±{millimeters(size.upper)}" }
+  [size.upper, size.lower]
+    .map(deviation => "{if deviation > 0 { "+" } else { "" }}{millimeters(deviation)}")
+    .join("/")
+}
