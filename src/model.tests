@@ -75,3 +75,60 @@ pub fn tolerance(size: Dimension) -> Text {
     .map(deviation => "{if deviation > 0 { "+" } else { "" }}{millimeters(deviation)}")
     .join("/")
 }
+
+pub fn size(dimension: Dimension) -> Text {
+  "{millimeters(dimension.nominal)} {tolerance(dimension)}"
+}
+
+pub fn range(lengths: Range) -> Text { "{millimeters(lengths.low)} to {millimeters(lengths.high)}" }
+
+// How many cuts a surface has had once `time` steps are done.
+pub fn cut_count(plan: Plan, surface: Surface, time: Int) -> Int {
+  plan.steps[..time].count(step => step.surface == surface and step.source is :cut(_))
+}
+
+pub fn version_name(plan: Plan, surface: Surface, time: Int) -> Text {
+  "{plan.surfaces[surface]} v{cut_count(plan, surface, time)}"
+}
+
+pub fn step_name(plan: Plan, at: Int) -> Text {
+  if plan.steps[at].source is :cut(operation) { "op {operation}" } else { "stock" }
+}
+
+pub fn Answer.caption(self, plan: Plan, at: Int) -> Text {
+  "{if @factor(at) > 0 { "+" } else { "-" }} {step_name(plan, at)}"
+}
+
+pub fn Answer.cancellation(self) -> Text? {
+  if @shared_count() == 0 { return none }
+  "{@shared_count().with_noun("shared step cancels", "shared steps cancel")}."
+}
+
+pub fn title(plan: Plan, requirement: Requirement) -> Text {
+  ends = [requirement.left, requirement.right].map(end => plan.surfaces[end]).join(" to ")
+  if requirement.name == "" { ends } else { "{requirement.name} ({ends})" }
+}
+
+pub fn explanation(plan: Plan, requirement: Requirement) -> Text {
+  answer = solve(plan, requirement)
+  worst = answer.worst_case(plan) else {
+    ends = [answer.left, answer.right].map(end => version_name(plan, end.origin, 0))
+    return "Nothing ties {ends[0]} to {ends[1]}."
+  }
+
+  short = limits(requirement).low - worst.low
+  long = worst.high - limits(requirement).high
+  match (short > 0, long > 0) {
+    (true, true) => "It could be {millimeters(short)} short or {millimeters(long)} long."
+    (true, false) => "It could be {millimeters(short)} short."
+    (false, true) => "It could be {millimeters(long)} long."
+    (false, false) => "It has {millimeters(-max(short, long))} to spare."
+  }
+}
+
+pub fn summary(plan: Plan) -> Text {
+  verdicts = plan.requirements.map(requirement => verdict(plan, requirement))
+  counts = ["PASS", "EXCEEDS", "NO CHAIN"].map(word => verdicts.count(each => each == word))
+  total = verdicts.size.with_noun("requirement", "requirements")
+  "{total}: {counts[0]} passing, {counts[1]} exceeding, {counts[2]} with no chain."
+}

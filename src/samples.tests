@@ -93,15 +93,15 @@ pub fn text_of(plan: Plan) -> Text {
   var lines: List<Text> = ["part {plan.title}", "surfaces {names.join(" ")}"]
   for step in plan.steps {
     start: Text = if step.source is :cut(operation) { "cut {operation}" } else { "stock" }
-    lines.push("{start} {names[step.surface]} from {names[step.datum]} {written(step.dimension)}")
+    lines.push(
+      "{start} {names[step.surface]} from {names[step.datum]} {model.size(step.dimension)}"
+    )
   }
 
   for need in plan.requirements {
     name: Text = if need.name.is_empty() { "" } else { " as {need.name}" }
-    lines.push("need {names[need.left]} to {names[need.right]} {written(need.dimension)}{name}")
+    lines.push("need {names[need.left]} to {names[need.right]} {model.size(need.dimension)}{name}")
   }
 
   lines.join("\n")
 }
-
-fn written(size: Dimension) -> Text { "{model.millimeters(size.nominal)} {model.tolerance(size)}" }
