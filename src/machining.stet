@@ -16,6 +16,15 @@ pub spec fn is_in_tolerance(steps: [Step], part: Part) -> Bool {
   every at in 0..steps.size { allows(steps[at].dimension, size_of(part, at)) }
 }
 
+// The same, but step `loosened` may be up to `extra` beyond either of its limits.
+pub spec fn is_in_tolerance_except(steps: [Step], part: Part, loosened: Int, extra: Int) -> Bool {
+  every at in 0..steps.size {
+    size = steps[at].dimension
+    slack = if at == loosened { extra } else { 0 }
+    size.nominal + size.lower - slack <= size_of(part, at) <= size.nominal + size.upper + slack
+  }
+}
+
 // Where `surface` lies once `time` steps are done.
 pub spec fn position(steps: [Step], part: Part, surface: Int, time: Int) -> Int {
   if not 0 < time <= steps.size { return part.blank.get(surface) else 0 }

@@ -116,7 +116,7 @@ spec fn is_exact(plan: Plan, requirement: Requirement, range: Range) -> Bool {
     and can_measure(plan, requirement, range.high)
 }
 
-spec fn can_measure(plan: Plan, requirement: Requirement, size: Int) -> Bool {
+pub spec fn can_measure(plan: Plan, requirement: Requirement, size: Int) -> Bool {
   any part: Part {
     is_in_tolerance(plan.steps, part) and measured(plan, part, requirement) == size
   }

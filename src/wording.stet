@@ -1,5 +1,6 @@
 // The words that the report and the picture share, so that the two can't disagree.
 import ./length { Range, millimeters }
+import ./margin { long_by, short_by, spare }
 import ./plan { Plan, Requirement, Source }
 import ./verdict { Analysis, Finding, Verdict }
 
@@ -27,12 +28,24 @@ pub fn requirement_title(plan: Plan, requirement: Requirement) -> Text {
 
 // Says in a sentence why the requirement got its verdict.
 pub fn explanation(analysis: Analysis, finding: Finding) -> Text {
+  spec allowed = finding.requirement.dimension.range()
+  claim if finding.verdict is :passes(worst) {
+    result == "It has {millimeters(spare(worst, allowed))} to spare."
+  }
+
+  claim if finding.verdict is :exceeds(worst) {
+    match (short_by(worst, allowed), long_by(worst, allowed)) {
+      (some(short), some(long)) =>
+        result == "It could be {millimeters(short)} short or {millimeters(long)} long."
+      (some(short), none) => result == "It could be {millimeters(short)} short."
+      (none, some(long)) => result == "It could be {millimeters(long)} long."
+      (none, none) => true  // Such a chain doesn't exceed.
+    }
+  }
+
   limits = finding.requirement.dimension.range()
   match finding.verdict {
-    :passes(worst) => {
-      spare = min(worst.low - limits.low, limits.high - worst.high)
-      "It has {millimeters(spare)} to spare."
-    }
+    :passes(worst) => "It has {millimeters(spare(worst, limits))} to spare."
     :exceeds(worst) => "It could be {excess(worst, limits)}."
     :no_chain => {
       left = finding.chain.left_origin.name(analysis.plan)
@@ -44,8 +57,8 @@ pub fn explanation(analysis: Analysis, finding: Finding) -> Text {
 
 fn excess(worst: Range, limits: Range) -> Text {
   var ways = List<Text>()
-  if worst.low < limits.low { ways.push("{millimeters(limits.low - worst.low)} short") }
-  if worst.high > limits.high { ways.push("{millimeters(worst.high - limits.high)} long") }
+  if short_by(worst, limits) is some(short) { ways.push("{millimeters(short)} short") }
+  if long_by(worst, limits) is some(long) { ways.push("{millimeters(long)} long") }
   ways.join(" or ")
 }
 
