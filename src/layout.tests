@@ -102,3 +102,33 @@ test "the longest numbers fit too" {
 test "nothing on the page covers anything else, or leaves its card" (sketch: Sketch) {
   expect_tidy_page(verdict.analyze(sketch.plan()))
 }
+
+// Renumbers the versions as if each surface had been cut `count` times before the plan began.
+fn after_earlier_cuts(take analysis: Analysis, count: Size) -> Analysis {
+  for edit version in analysis.history.finished { version.number += count }
+  for edit measurement in analysis.history.measurements {
+    measurement.datum.number += count
+    measurement.made.number += count
+  }
+
+  for edit finding in analysis.findings {
+    finding.chain.left_origin.number += count
+    finding.chain.right_origin.number += count
+  }
+
+  analysis
+}
+
+test "versions with long numbers stay clear of each other, and of the labels" {
+  analysis = verdict.analyze(parser.parse("""
+    surfaces a b c d
+    cut 10 b from a 1 ±0
+    cut 20 c from d 1 ±0
+    need a to b 1 ±0
+    """))
+  expect_tidy_page(after_earlier_cuts(analysis, each(9, 999, 9_999, 9_999_999)))
+}
+
+test "long version numbers fit on any plan" (sketch: Sketch, count: u32) {
+  expect_tidy_page(after_earlier_cuts(verdict.analyze(sketch.plan()), count))
+}

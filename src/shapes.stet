@@ -9,8 +9,9 @@ import ./verdict { Analysis }
 pub const row_height = 50
 const marker_size = 18
 const head_length = 10
-const label_margin = 28  // keeps a label clear of the version and the arrowhead at each end
+const label_margin = 9  // between a label and the arrowhead at each end
 const name_margin = 12
+const marker_margin = 3
 
 // The style sheet asks for a monospaced font, whose characters are about 0.6 of its size wide.
 pub fn text_width(text: Str, font_size: Int = 12) -> Int {
@@ -21,9 +22,16 @@ pub fn text_width(text: Str, font_size: Int = 12) -> Int {
 pub data Columns { lines: List<Int>, width: Int }
 
 pub fn Columns.fitting(names: [Text], arrows: [Arrow]) -> Columns {
-  var labels =
-    arrows.map(arrow => Label { span: arrow.span(), width: label_width(arrow) + 2 * label_margin })
-  halves = names.map(name => text_width(name).ceil_div(2) + name_margin)
+  var labels = arrows.map(arrow => Label { span: arrow.span(), width: least_length(arrow) })
+
+  // Each line needs room on both sides for its name, and for the widest version that's on it.
+  var halves = names.map(name => text_width(name).ceil_div(2) + name_margin)
+  for arrow in arrows {
+    for end in [arrow.from, arrow.to] {
+      halves[end.surface] = max(halves[end.surface], marker_radius(end) + marker_margin)
+    }
+  }
+
   for right in 1..names.size {
     labels.push(Label {
       span: Span.between(right - 1, right),
@@ -33,6 +41,12 @@ pub fn Columns.fitting(names: [Text], arrows: [Arrow]) -> Columns {
 
   lines = packing.line_positions(labels, names.size).map(position => halves[0] + position)
   Columns { lines, width: lines[names.size - 1] + halves[names.size - 1] }
+}
+
+// The label is centered, so the end with the wider version sets the room at both.
+fn least_length(arrow: Arrow) -> Int {
+  radius = max(marker_radius(arrow.from), marker_radius(arrow.to))
+  label_width(arrow) + 2 * (radius + head_length + label_margin)
 }
 
 fn label_width(arrow: Arrow) -> Int { max(text_width(arrow.caption), text_width(arrow.size)) }
