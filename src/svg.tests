@@ -134,6 +134,12 @@ pub fn Element.only(self, tag: Str, class: Str = "") -> Element {
 
 pub fn Element.number(self, name: Str) -> Int { number(@attributes.get(name) else return 0) }
 
+// Returns the color of the element's "fill" or "stroke", as the style sheet writes it.
+pub fn Element.paint(self, property: Str) -> Str {
+  value = @style.get(property) else return "none"
+  if value == "currentColor" { @paint("color") } else { value }
+}
+
 pub data Area { left: Int, top: Int, right: Int, bottom: Int }
 
 pub fn Area.holds(self, inner: Area) -> Bool {
