@@ -1,5 +1,5 @@
 // Decides which arrows the picture has, and the row and color of each. It knows nothing of pixels.
-import ./chain { Chain }
+import ./chain { Chain, Link }
 import ./history { Version }
 import ./packing { Span }
 import ./plan { Surface }
@@ -38,13 +38,39 @@ pub fn tone_of(verdict: Verdict) -> Tone {
 
 // Returns an arrow for each step. One is highlighted if it's in a chain that exceeds its allowance.
 pub fn plan_arrows(analysis: Analysis) -> List<Arrow> {
+  claim result.size == analysis.plan.steps.size
+  claim every at, arrow in result { shows_step(analysis, arrow, at) }
+  claim every at, arrow in result {
+    arrow.tone == plan_tone(is_in_exceeding_chain(analysis.findings, at))
+  }
+
+  // Arrows that touch are on different rows, with the earlier step above.
+  claim every i in 0..result.size {
+    every j in 0..i {
+      if not are_clear(result[j], result[i], 1) { result[j].row < result[i].row }
+    }
+  }
+
   var arrows = List.filled_by(analysis.plan.steps.size, at => step_arrow(analysis, at))
   rows = packing.stack_rows(arrows.map(arrow => arrow.span()), analysis.plan.surfaces.size)
   for at, row in rows { arrows[at].row = row }
 
-  for finding in analysis.findings {
+  for done, finding in analysis.findings {
+    invariant every at, arrow in arrows {
+      arrow.tone == plan_tone(is_in_exceeding_chain(analysis.findings[..done], at))
+    }
+
     if finding.verdict is not :exceeds(_) { continue }
-    for link in finding.chain.links { arrows[link.step].tone = :exceeding }
+    for count, link in finding.chain.links {
+      invariant every at, arrow in arrows {
+        arrow.tone == plan_tone(
+          is_in_exceeding_chain(analysis.findings[..done], at)
+            or has_step(finding.chain.links[..count], at)
+        )
+      }
+
+      arrows[link.step].tone = :exceeding
+    }
   }
 
   arrows
@@ -107,4 +133,30 @@ fn step_arrow(analysis: Analysis, at: Int) -> Arrow {
     caption: wording.source_label(step.source),
     size: step.dimension.text(),
   }
+}
+
+// The arrow points from the version that the step was measured from to the one that it made.
+spec fn shows_step(analysis: Analysis, arrow: Arrow, at: Int) -> Bool {
+  measurement = analysis.history.measurements.get(at) else return false
+  arrow.kind is :step and arrow.from == measurement.datum and arrow.to == measurement.made
+}
+
+spec fn is_in_exceeding_chain(findings: [Finding], step: Int) -> Bool {
+  any finding in findings {
+    finding.verdict is :exceeds(_) and has_step(finding.chain.links, step)
+  }
+}
+
+spec fn has_step(links: [Link], step: Int) -> Bool {
+  any link in links { link.step == step }
+}
+
+spec fn plan_tone(is_red: Bool) -> Tone {
+  if is_red { :exceeding } else { :plain }
+}
+
+// Whether one arrow ends at least `gap` lines before the other begins.
+spec fn are_clear(a: Arrow, b: Arrow, gap: Int) -> Bool {
+  max(a.from.surface, a.to.surface) + gap <= min(b.from.surface, b.to.surface)
+    or max(b.from.surface, b.to.surface) + gap <= min(a.from.surface, a.to.surface)
 }
