@@ -18,6 +18,8 @@ pub fn trace(plan: Plan, tracked: History, requirement: Requirement) -> Chain {
   claim terminates
   claim result.is_connected() == are_tied(plan, requirement)
   claim runs_back(plan.steps, result.links)
+  claim has_trails(tracked, requirement, result)
+  claim if not result.is_connected() { ends_on_the_blank(plan, requirement, result) }
 
   // On any part at all, the finished dimension is the sum of the chain's steps and nothing else.
   claim if result.is_connected() {
@@ -37,9 +39,12 @@ pub fn trace(plan: Plan, tracked: History, requirement: Requirement) -> Chain {
     decreases left.born + right.born
     invariant is_real(plan.steps, left) and is_real(plan.steps, right)
     invariant every link in links { link.step >= max(left.born, right.born) }
-    invariant are_tied(plan, requirement)
-      == (origin(plan.steps, left.surface, left.born)
-        == origin(plan.steps, right.surface, right.born))
+    invariant origin(plan.steps, left.surface, left.born)
+      == origin(plan.steps, requirement.left, plan.steps.size)
+    invariant origin(plan.steps, right.surface, right.born)
+      == origin(plan.steps, requirement.right, plan.steps.size)
+    invariant is_trail(tracked, on_side(links, :left), tracked.finished[requirement.left], left)
+    invariant is_trail(tracked, on_side(links, :right), tracked.finished[requirement.right], right)
     invariant every part: Part {
       measured(plan, part, requirement)
         == stack(links, part)
@@ -88,6 +93,9 @@ pub fn worst_case(plan: Plan, links: [Link]) -> Range {
 
 // Returns the links in the order that leads from the left surface to the right one.
 pub fn Chain.path(self) -> List<Link> {
+  claim result == on_side(@links, :left) + on_side(@links, :right).reversed()
+  claim is_permutation(result, @links)
+
   @links.filter(link => link.side is :left) + @links.filter(link => link.side is :right).reversed()
 }
 
@@ -125,6 +133,49 @@ pub spec fn runs_back(steps: [Step], links: [Link]) -> Bool {
   (every link in links { link.step < steps.size }) and every i in 0..links.size {
     every j in 0..i { links[j].step > links[i].step }
   }
+}
+
+pub spec fn on_side(links: [Link], side: Side) -> [Link] { links.filter(link => link.side == side) }
+
+// Each side's links lead back from its finished surface to its origin.
+pub spec fn has_trails(tracked: History, requirement: Requirement, chain: Chain) -> Bool {
+  requirement.right < tracked.finished.size
+    and is_trail(
+      tracked,
+      on_side(chain.links, :left),
+      tracked.finished[requirement.left],
+      chain.left_origin,
+    )
+    and is_trail(
+      tracked,
+      on_side(chain.links, :right),
+      tracked.finished[requirement.right],
+      chain.right_origin,
+    )
+}
+
+// The first link made `start`, each other one made the datum of the one before, and the last was
+// measured from `end`.
+pub spec fn is_trail(tracked: History, trail: [Link], start: Version, end: Version) -> Bool {
+  reached(tracked, trail, start, trail.size) == end and every at, link in trail {
+    link.step < tracked.measurements.size
+      and tracked.measurements[link.step].made == reached(tracked, trail, start, at)
+  }
+}
+
+// The version that's `count` links back along a trail.
+pub spec fn reached(tracked: History, trail: [Link], start: Version, count: Int) -> Version {
+  link = trail.get(count - 1) else return start
+  measurement = tracked.measurements.get(link.step) else return start
+  measurement.datum
+}
+
+// The origins are the uncut surfaces that the two sides are measured from in the end.
+pub spec fn ends_on_the_blank(plan: Plan, requirement: Requirement, chain: Chain) -> Bool {
+  chain.left_origin.surface == origin(plan.steps, requirement.left, plan.steps.size)
+    and chain.right_origin.surface == origin(plan.steps, requirement.right, plan.steps.size)
+    and chain.left_origin.number == 0
+    and chain.right_origin.number == 0
 }
 
 spec fn is_real(steps: [Step], version: Version) -> Bool {

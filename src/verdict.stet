@@ -21,6 +21,7 @@ pub fn analyze(take plan: Plan) -> Analysis {
   }
 
   claim every finding in result.findings { has_its_chain(result.plan, finding) }
+  claim result.has_trails()
 
   tracked = history.track(plan)
   findings = plan.requirements.map(requirement => judge(plan, tracked, requirement))
@@ -30,7 +31,7 @@ pub fn analyze(take plan: Plan) -> Analysis {
 fn judge(plan: Plan, tracked: History, requirement: Requirement) -> Finding {
   proved require history.is_history_of(plan, tracked) and requirement.right < plan.surfaces.size
   claim result.requirement == requirement and is_right(plan, result)
-  claim has_its_chain(plan, result)
+  claim has_its_chain(plan, result) and chain.has_trails(tracked, requirement, result.chain)
 
   traced = chain.trace(plan, tracked, requirement)
   if not traced.is_connected() {
@@ -83,7 +84,7 @@ pub spec fn is_right(plan: Plan, finding: Finding) -> Bool {
     :passes(range) => is_tied and is_exact(plan, requirement, range) and is_safe(plan, requirement)
     :exceeds(range) =>
       is_tied and is_exact(plan, requirement, range) and not is_safe(plan, requirement)
-    :no_chain => not is_tied
+    :no_chain => not is_tied and chain.ends_on_the_blank(plan, requirement, finding.chain)
   }
 }
 
@@ -94,6 +95,13 @@ pub spec fn has_its_chain(plan: Plan, finding: Finding) -> Bool {
     and (finding.verdict is :no_chain or every part: Part {
       measured(plan, part, finding.requirement) == chain.stack(links, part)
     })
+}
+
+// Each chain can be followed from its requirement's ends, one version to the next.
+pub spec fn Analysis.has_trails(self) -> Bool {
+  every finding in @findings {
+    chain.has_trails(@history, finding.requirement, finding.chain)
+  }
 }
 
 // No part is scrapped for this requirement if all of its steps were in tolerance.
