@@ -140,6 +140,8 @@ pub spec fn on_side(links: [Link], side: Side) -> [Link] { links.filter(link => 
 // Each side's links lead back from its finished surface to its origin.
 pub spec fn has_trails(tracked: History, requirement: Requirement, chain: Chain) -> Bool {
   requirement.right < tracked.finished.size
+    and tracked.finished[requirement.left].surface == requirement.left
+    and tracked.finished[requirement.right].surface == requirement.right
     and is_trail(
       tracked,
       on_side(chain.links, :left),

@@ -1,5 +1,6 @@
 // Lays out the SVG: a card for the whole plan, and then one for each requirement.
 import markup
+import ./chain
 import ./diagram { Arrow, Tone }
 import ./panel { Panel }
 import ./shapes { Columns, text_width }
@@ -15,6 +16,8 @@ const badge_width = 96
 data Card { badge: Text, heading: Text, tone: Tone, arrows: List<Arrow>, panel: Panel }
 
 pub fn draw(analysis: Analysis) -> Text {
+  proved require analysis.has_trails()
+
   var cards: List<Card> = [plan_card(analysis)]
   for finding in analysis.findings { cards.push(finding_card(analysis, finding)) }
 
@@ -55,6 +58,10 @@ fn plan_card(analysis: Analysis) -> Card {
 }
 
 fn finding_card(analysis: Analysis, finding: Finding) -> Card {
+  proved require chain.has_trails(analysis.history, finding.requirement, finding.chain)
+  claim result.badge == wording.verdict_label(finding.verdict)
+  claim result.tone == diagram.tone_of(finding.verdict)
+
   Card {
     badge: wording.verdict_label(finding.verdict),
     heading: wording.requirement_title(analysis.plan, finding.requirement),

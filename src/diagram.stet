@@ -1,6 +1,6 @@
 // Decides which arrows the picture has, and the row and color of each. It knows nothing of pixels.
-import ./chain { Chain, Link }
-import ./history { Version }
+import ./chain { Chain, Link, has_trails, on_side, reached }
+import ./history { History, Version }
 import ./packing { Span }
 import ./plan { Surface }
 import ./verdict { Analysis, Finding, Verdict }
@@ -78,17 +78,58 @@ pub fn plan_arrows(analysis: Analysis) -> List<Arrow> {
 
 // Returns the requirement's own arrow, and below it the chain from its left end to its right.
 pub fn chain_arrows(analysis: Analysis, finding: Finding) -> List<Arrow> {
+  proved require has_trails(analysis.history, finding.requirement, finding.chain)
+  claim result.size == 1 + leg_count(finding.chain)
+  claim result[0].kind is :requirement and result[0].row == 0
+  claim result[0].from == analysis.history.finished[finding.requirement.left]
+  claim result[0].to == analysis.history.finished[finding.requirement.right]
+
+  // The legs lead from one end of the requirement to the other, in the verdict's color.
+  claim stop(analysis.history, finding, 0) == result[0].from
+  claim stop(analysis.history, finding, leg_count(finding.chain)) == result[0].to
+  claim every at in 1..result.size {
+    is_leg(analysis.history, finding, result[at], at - 1)
+      and result[at].tone == tone_of(finding.verdict)
+  }
+
+  // Arrows on the same row share at most an end.
+  claim every i in 0..result.size {
+    every j in 0..i {
+      if result[j].row == result[i].row { are_clear(result[j], result[i], 0) }
+    }
+  }
+
   requirement = finding.requirement
-  var legs = chain_legs(analysis, finding.chain)
+  var legs = chain_legs(analysis, finding)
   var stops: List<Surface> = [requirement.left]
   for at, leg in legs {
+    invariant every i, surface in stops { surface == stop(analysis.history, finding, i).surface }
+
     stops.push(if leg.from.surface == stops[at] { leg.to.surface } else { leg.from.surface })
   }
 
-  for at, row in packing.walk_rows(stops) {
+  rows = packing.walk_rows(stops)
+  for at, row in rows {
+    invariant every i in 0..at {
+      legs[i].row == rows[i] + 1 and legs[i].tone == tone_of(finding.verdict)
+    }
+
+    invariant every i, leg in legs { is_leg(analysis.history, finding, leg, i) }
+
     legs[at].row = row + 1
     legs[at].tone = tone_of(finding.verdict)
     if at > 0 and legs[at - 1].row != legs[at].row { legs[at].turn = stops[at] }
+  }
+
+  prove every i, leg in legs {
+    min(leg.from.surface, leg.to.surface) == min(stops[i], stops[i + 1])
+      and max(leg.from.surface, leg.to.surface) == max(stops[i], stops[i + 1])
+  }
+
+  prove every i in 0..legs.size {
+    every j in 0..i {
+      if legs[j].row == legs[i].row { are_clear(legs[j], legs[i], 0) }
+    }
   }
 
   legs.insert(0, Arrow {
@@ -102,7 +143,12 @@ pub fn chain_arrows(analysis: Analysis, finding: Finding) -> List<Arrow> {
   legs
 }
 
-fn chain_legs(analysis: Analysis, chain: Chain) -> List<Arrow> {
+fn chain_legs(analysis: Analysis, finding: Finding) -> List<Arrow> {
+  proved require has_trails(analysis.history, finding.requirement, finding.chain)
+  claim result.size == leg_count(finding.chain)
+  claim every at, leg in result { is_leg(analysis.history, finding, leg, at) }
+
+  chain = finding.chain
   var legs = chain.path().map(link => {
     arrow = step_arrow(analysis, link.step)
     Arrow { ..arrow, caption: "{link.sign()} {arrow.caption}" }
@@ -153,6 +199,30 @@ spec fn has_step(links: [Link], step: Int) -> Bool {
 
 spec fn plan_tone(is_red: Bool) -> Tone {
   if is_red { :exceeding } else { :plain }
+}
+
+spec fn leg_count(chain: Chain) -> Int {
+  chain.links.size + if chain.is_connected() { 0 } else { 1 }
+}
+
+// The version that's `count` legs along a chain from its left end.
+spec fn stop(tracked: History, finding: Finding, count: Int) -> Version {
+  chain = finding.chain
+  if count <= on_side(chain.links, :left).size {
+    start = tracked.finished.get(finding.requirement.left) else chain.left_origin
+    reached(tracked, on_side(chain.links, :left), start, count)
+  } else {
+    end = tracked.finished.get(finding.requirement.right) else chain.right_origin
+    reached(tracked, on_side(chain.links, :right), end, leg_count(chain) - count)
+  }
+}
+
+// A leg joins one stop to the next. It's a gap just where a broken chain's left trail ends.
+spec fn is_leg(tracked: History, finding: Finding, arrow: Arrow, at: Int) -> Bool {
+  (here, next) = (stop(tracked, finding, at), stop(tracked, finding, at + 1))
+  is_gap = not finding.chain.is_connected() and at == on_side(finding.chain.links, :left).size
+  arrow.kind == (if is_gap { :gap } else { :step })
+    and ((arrow.from == here and arrow.to == next) or (arrow.from == next and arrow.to == here))
 }
 
 // Whether one arrow ends at least `gap` lines before the other begins.

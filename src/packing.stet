@@ -37,7 +37,7 @@ pub fn stack_rows(spans: [Span], line_count: Size) -> List<Int> {
 // back, and then it drops a row.
 pub fn walk_rows(stops: [Size]) -> List<Int> {
   require stops.size > 0
-  claim result.size == stops.size - 1
+  claim result.size == stops.size - 1 and every row in result { row >= 0 }
   claim every i in 0..result.size {
     every j in 0..i {
       if result[j] == result[i] { are_apart(stops, j, i) }
