@@ -11,6 +11,7 @@ const style: Html = embed "chart_style.html"
 const margin = 20
 const title_height = 76
 const heading_height = 34
+const content_top = heading_height + 10
 const badge_width = 96
 
 data Card { badge: Text, heading: Text, tone: Tone, arrows: List<Arrow>, panel: Panel }
@@ -71,17 +72,24 @@ fn finding_card(analysis: Analysis, finding: Finding) -> Card {
   }
 }
 
+fn notes_left(columns: Columns) -> Int { columns.width + 2 * margin }
+
 fn Card.width(self, columns: Columns) -> Int {
+  claim notes_left(columns) + @panel.width < result
+
   max(columns.width + margin + @panel.width, badge_width + text_width(@heading, 14)) + 2 * margin
 }
 
 fn Card.height(self) -> Int {
+  claim content_top + shapes.figure_height(@arrows) < result
+  claim content_top + @panel.height < result
+
   heading_height + max(shapes.figure_height(@arrows), @panel.height) + margin
 }
 
 fn Card.draw(self, analysis: Analysis, columns: Columns, width: Int) -> Html {
-  figure = shifted(margin, heading_height + 10, shapes.figure(analysis, columns, @arrows))
-  notes = shifted(columns.width + 2 * margin, heading_height + 10, @panel.svg)
+  figure = shifted(margin, content_top, shapes.figure(analysis, columns, @arrows))
+  notes = shifted(notes_left(columns), content_top, @panel.svg)
   """
     <rect class='card {@tone.name}' width='{width}' height='{@height()}'/>
     <g class='{@tone.name}'>

@@ -78,14 +78,45 @@ pub data Label { span: Span, width: Size }
 // covers, so a long name widens only its own part of the picture.
 pub fn line_positions(labels: [Label], line_count: Size) -> List<Int> {
   require line_count > 0
+  claim result.size == line_count and result[0] == 0
+  claim every label in labels {
+    result[label.span.right] - result[label.span.left] >= label.width
+  }
 
   var gaps = List.filled(line_count - 1, 0)
-  for label in labels {
+  for at, label in labels {
+    invariant every earlier in labels[..at] { has_its_share(gaps, earlier) }
+
     share = label.width.ceil_div(label.span.right - label.span.left)
     for edit gap in gaps[label.span.left..label.span.right] { gap = max(gap, share) }
   }
 
   var positions: List<Int> = [0]
   for at, gap in gaps { positions.push(positions[at] + gap) }
+  prove every label in labels {
+    positions[label.span.right] - positions[label.span.left] >= label.width
+  } by {
+    gaps_add_up(
+      positions,
+      label.span.left,
+      label.span.right,
+      label.width.ceil_div(label.span.right - label.span.left),
+    )
+  }
+
   positions
+}
+
+spec fn has_its_share(gaps: [Int], label: Label) -> Bool {
+  label.span.right <= gaps.size and every at in label.span.left..label.span.right {
+    gaps[at] >= label.width.ceil_div(label.span.right - label.span.left)
+  }
+}
+
+proof fn gaps_add_up(positions: [Int], left: Int, right: Int, least: Int) {
+  require 0 <= left <= right < positions.size
+  require every at in left..right { positions[at + 1] - positions[at] >= least }
+  claim positions[right] - positions[left] >= (right - left) * least
+
+  if left < right { gaps_add_up(positions, left, right - 1, least) }
 }
