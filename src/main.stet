@@ -44,6 +44,11 @@ fn refuse_to_overwrite(plan_path: Path?, out: Path?) {
 
 // Returns whether every requirement passes.
 fn run(command: Command) -> Bool {
+  claim if succeeds {
+    last verdict.analyze returned analysis
+      and result == every finding in analysis.findings { finding.verdict is :passes(_) }
+  }
+
   match command {
     :check(file) => {
       analysis = verdict.analyze(load(file.path()))
@@ -64,6 +69,10 @@ fn report_error(exit_code: u8, message: Str) -> u8 {
 }
 
 fn main() -> u8 {
+  // Once it has a command to run, it exits with 0 just when every requirement passes.
+  claim if run called { (result == 0) == (run returned true) }
+  claim if run called { (result == 1) == (run returned false) }
+
   command = cli.read<Command>("chains") catch e { return cli.report(e) }
   all_pass = run(command) catch failure {
     return match failure {

@@ -1,5 +1,7 @@
 // These tests run the real main on a simulated machine.
 import server/scenarios { CommandResult, check_all_or_nothing, read_file, run_command }
+import ./model
+import ./samples
 
 const screw_plan: Str = embed "../examples/bone-screw.plan"
 const screw_report: Str = embed "../examples/bone-screw.txt"
@@ -27,6 +29,26 @@ test "a missing chain is enough to exit with 1" with scenarios {
   with_tool(() => {
     expect run_command("check -", input: spacer_plan + "surfaces c\nneed a to c 9 ±9").exit_code
       == 1
+  })
+}
+
+test "either command exits with 0 just when the model passes every requirement" (
+  sketch: samples.Sketch,
+) with scenarios {
+  plan = sketch.plan()
+  all_pass = plan.requirements.all(need => model.verdict(plan, need) == "PASS")
+  with_tool(
+    () => for command in ["check -", "draw -"] {
+      expect run_command(command, input: samples.text_of(plan)).exit_code
+        == if all_pass { 0 } else { 1 }
+    }
+  )
+}
+
+test "a bad command line gives 2, and no verdicts" with scenarios {
+  with_tool(() => {
+    result = run_command(each("", "check", "drill spacer", "check spacer screw", "draw spacer -o"))
+    expect result.exit_code == 2 and result.stdout == ""
   })
 }
 
@@ -59,6 +81,15 @@ test "draw won't overwrite the plan, and gives 3 if it can't save" with scenario
     expect run_command("draw spacer -o ./spacer") == refusal("--out would overwrite the plan")
     expect read_file("spacer") == spacer_plan
     expect run_command("draw spacer -o missing/out.svg").exit_code == 3
+  })
+}
+
+test "a bad plan leaves the last picture as it was" with scenarios {
+  with_tool(() => {
+    _ = run_command("draw screw -o out.svg")
+    expect run_command("draw - -o out.svg", input: spacer_plan + "surfaces a\nsurfaces b")
+      == refusal("line 5: `a` is listed twice")
+    expect read_file("out.svg") == screw_picture
   })
 }
 

@@ -34,5 +34,8 @@ expect_text out 'It could be 0.001 short or 0.001 long.'
 expect_exit 2 "$PROGRAM" check missing
 expect_text err 'no such file or folder'
 
+# A report that was lost mustn't look like a verdict.
+expect_exit 3 sh -c '"$PROGRAM" check spacer.plan > /dev/full'
+
 expect_exit 0 "$PROGRAM" --help
 expect_text out usage
