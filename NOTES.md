@@ -31,6 +31,8 @@
 - A `need` is about the finished part wherever it's written, and may name its surfaces in either order.
 - A length that isn't a whole number of micrometers is refused, as is one beyond 64 bits.
 - In an uneven tolerance the upper deviation comes first, and each has a sign unless it's zero.
+- A comment is refused if it has a line break other than LF or CR LF in it, such as a lone CR. An
+  editor may show the rest as a line of the plan.
 - A plan with no `need` is refused, so that it can't look like one that passes.
 - A plan with a mistake gives only the first mistake and its line, with no report or picture.
 - `draw` refuses to save over the plan that it's reading by name.

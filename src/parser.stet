@@ -52,7 +52,14 @@ pub fn parse(text: Str) -> Plan {
 }
 
 fn Draft.read_line(edit self, line: Str) {
-  (content, _comment) = line.cut_text("//")
+  (content, comment) = line.cut_text("//")
+
+  // An editor may show what follows as a line of its own, and a cut that's missed could pass a
+  // plan.
+  if comment is some(remark) and remark.trim_end().chars.any(is_line_break) {
+    fail Mistake { message: "the comment has a line break that isn't LF or CR LF" }
+  }
+
   for char in content.chars {
     if char != '\t' and char.is_unsafe_to_print() {
       fail Mistake { message: "the line has a control character" }
@@ -83,6 +90,10 @@ fn Draft.read_line(edit self, line: Str) {
     }
     else => fail Mistake { message: "expected `{keyword.form}`" }
   }
+}
+
+fn is_line_break(char: Char) -> Bool {
+  char is '\r' | '\u{b}' | '\u{c}' | '\u{85}' | '\u{2028}' | '\u{2029}'
 }
 
 fn Draft.set_title(edit self, title: Str) {

@@ -70,6 +70,13 @@ test "a line of the wrong shape is refused, with its number" {
   expect complaint("part one\npart two") == "the part already has a title"
 }
 
+test "a comment can't hide what an editor shows as the next line" {
+  line_break = each("\r", "\u{b}", "\u{c}", "\u{85}", "\u{2028}", "\u{2029}")
+  expect complaint("cut 10 b from a 5 ±0  // finish{line_break}cut 20 b from a 5 ±1")
+    == "the comment has a line break that isn't LF or CR LF"
+  expect parse(sample.replace("// turned", "// turned \u{200f}\r\r")) == parse(sample)
+}
+
 test "surfaces have to be listed once, and differ" {
   expect complaint("surfaces b") == "`b` is listed twice"
   expect complaint("cut 10 a from d 1 ±1") == "`d` isn't among the surfaces listed above"
