@@ -1,5 +1,6 @@
 // Measures the whole page: nothing may cover anything else, or leave its card.
 import ./chart
+import ./history { Version }
 import ./parser
 import ./samples { Sketch }
 import ./svg { Area, Card, Element }
@@ -103,32 +104,42 @@ test "nothing on the page covers anything else, or leaves its card" (sketch: Ske
   expect_tidy_page(verdict.analyze(sketch.plan()))
 }
 
-// Renumbers the versions as if each surface had been cut `count` times before the plan began.
-fn after_earlier_cuts(take analysis: Analysis, count: Size) -> Analysis {
-  for edit version in analysis.history.finished { version.number += count }
+test "a long title or name widens the page" {
+  long = each("x", "面").repeat(150)
+  (title, name) = each((long[..], "fit"), ("Pin", long[..]))
+  plan = parser.parse("part {title}\nsurfaces a b\nneed a to b 5 ±0.02 as {name}")
+  expect_tidy_page(verdict.analyze(plan))
+}
+
+// Renumbers the versions as if each surface had been cut so many times before the plan began.
+fn after_earlier_cuts(take analysis: Analysis, counts: [u32]) -> Analysis {
+  for edit version in analysis.history.finished { renumber(edit version, counts) }
   for edit measurement in analysis.history.measurements {
-    measurement.datum.number += count
-    measurement.made.number += count
+    renumber(edit measurement.datum, counts)
+    renumber(edit measurement.made, counts)
   }
 
   for edit finding in analysis.findings {
-    finding.chain.left_origin.number += count
-    finding.chain.right_origin.number += count
+    renumber(edit finding.chain.left_origin, counts)
+    renumber(edit finding.chain.right_origin, counts)
   }
 
   analysis
 }
 
+fn renumber(edit version: Version, counts: [u32]) { version.number += counts[version.surface] }
+
 test "versions with long numbers stay clear of each other, and of the labels" {
   analysis = verdict.analyze(parser.parse("""
     surfaces a b c d
-    cut 10 b from a 1 ±0
+    cut 10 {each("b from a", "a from b")} 1 ±0
     cut 20 c from d 1 ±0
-    need a to b 1 ±0
+    need c to d 1 ±0
     """))
-  expect_tidy_page(after_earlier_cuts(analysis, each(9, 999, 9_999, 9_999_999)))
+  count: u32 = each(9, 999, 9_999, 9_999_999)
+  expect_tidy_page(after_earlier_cuts(analysis, [each(0, count), each(0, count), count, count]))
 }
 
-test "long version numbers fit on any plan" (sketch: Sketch, count: u32) {
-  expect_tidy_page(after_earlier_cuts(verdict.analyze(sketch.plan()), count))
+test "long version numbers fit on any plan" (sketch: Sketch, counts: [u32; 5]) {
+  expect_tidy_page(after_earlier_cuts(verdict.analyze(sketch.plan()), counts))
 }

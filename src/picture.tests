@@ -64,7 +64,8 @@ fn read_arrow(card: Card, arrow: Element) -> Arrow {
   rings = rings_of(arrow)
   var reached = rings[0].right
   for area in (arrow.all("path") + [shaft]).map(part => part.area()).sorted_by(area => area.left) {
-    expect area.left <= reached and area.top + area.bottom == rings[0].top + rings[0].bottom
+    expect rings[0].right <= area.left <= reached
+      and area.top + area.bottom == rings[0].top + rings[0].bottom
     reached = max(reached, area.right)
   }
 
