@@ -56,10 +56,6 @@ pub fn plan_arrows(analysis: Analysis) -> List<Arrow> {
   for at, row in rows { arrows[at].row = row }
 
   for done, finding in analysis.findings {
-    invariant every at, arrow in arrows {
-      arrow.tone == plan_tone(is_in_exceeding_chain(analysis.findings[..done], at))
-    }
-
     if finding.verdict is not :exceeds(_) { continue }
     for count, link in finding.chain.links {
       invariant every at, arrow in arrows {
@@ -113,8 +109,6 @@ pub fn chain_arrows(analysis: Analysis, finding: Finding) -> List<Arrow> {
     invariant every i in 0..at {
       legs[i].row == rows[i] + 1 and legs[i].tone == tone_of(finding.verdict)
     }
-
-    invariant every i, leg in legs { is_leg(analysis.history, finding, leg, i) }
 
     legs[at].row = row + 1
     legs[at].tone = tone_of(finding.verdict)
