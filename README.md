@@ -51,16 +51,47 @@ wherever its datum is at that moment.
 - If a requirement passes, every part whose steps are all in tolerance meets it. If it exceeds, there
   is such a part that doesn't.
 - The worst case is exact: no such part is outside it, and one reaches each end.
-- The verdict is NO CHAIN just when the two surfaces trace back to different surfaces of the blank.
-- A chain's steps add up to the finished dimension on every part, and none is in it twice.
+- The verdict is NO CHAIN just when the two surfaces trace back to different surfaces of the blank,
+  and the chain then ends on those two.
+- A connected chain's steps add up to the finished dimension on every part, and none is in it twice.
 - Each cut is recorded against the version of its datum that existed at the time.
+- The amount to spare is the distance to the nearer limit. Any one step can be loosened by that much
+  each way, and every part still meets that requirement. Others that use the step may not.
+- The amounts short and long are those of the shortest and longest parts that can be made in
+  tolerance. The sentence under a PASS or an EXCEEDS puts each amount with its own word.
 - The word PASS is chosen for a passing verdict and no other.
-- The rows that are chosen for arrows keep them from overlapping, and keep cuts that touch the same
-  surface in order.
+- `check` and `draw` exit with 0 only if every requirement passes. If they read the plan and write
+  their output, they exit with 0 or 1 by that alone.
+
+For the picture, the proofs stop at the list of arrows and at a few sizes, before any SVG is written.
+
+- The plan has one arrow for each step, from the version it was measured from to the one it made. It's
+  marked for red just when it's in a chain that exceeds. Arrows that touch are on different rows,
+  with the earlier step above.
+- A requirement's arrows lead from one of its ends to the other, marked with its verdict. There's a gap
+  just when the chain is broken. Arrows on the same row share at most an end.
+- The surface lines are as far apart as each label asks. A card is taller than the height that's
+  worked out for its figure and for its notes, and wide enough for the width of its notes.
+
+## What's checked at run time
+
+A plan's steps and requirements name listed surfaces, and two different ones. A size isn't negative,
+and its deviations are in order. The parser refuses a plan that breaks these, and the types check
+them again. Arithmetic and indexes that aren't proved safe are checked too, so an overflow would stop
+the program and not give a wrong number. It isn't proved that this never happens.
 
 ## What's only tested
 
-Reading the plan, printing numbers and sentences, the count of canceled steps, and the exit codes.
-So is turning the verdicts and rows into SVG: that each card has its own verdict and chain, that the
-right cuts are red, and that no label covers another. Label widths assume a monospaced font. A plan
-of 100,000 cuts takes about a second.
+The tests generate plans with stock, uneven tolerances, long names, and limits within micrometers of
+the worst case. They compare what's printed with [plain algebra](src/model.tests).
+
+- **Reading a plan.** A generated plan reads back as it was written, and examples cover the refusals
+  and exit codes 2 and 3.
+- **The report's text:** turning numbers into digits, each row's words, the count of canceled steps and
+  the summary. The printed rows also have to add up to the printed worst case.
+- **What the picture says.** The SVG is read back with its style sheet, for each arrow's label, color,
+  direction and versions, and each card's verdict, notes and gauge.
+- **The picture's layout.** On the whole page, no text, label or arrow covers another or leaves its
+  card. Widths of text are worked out for a monospaced font, and not measured in a browser.
+- **Saving.** A picture is never left half written, or saved over the plan that the command names.
+- **Size.** A plan of 100,000 cuts takes about a second.
