@@ -84,6 +84,14 @@ test "draw won't overwrite the plan, and gives 3 if it can't save" with scenario
   })
 }
 
+test "draw won't overwrite a plan that comes by standard input" with scenarios {
+  with_tool(() => {
+    result = run_command("draw - -o spacer", input: spacer_plan)
+    expect read_file("spacer") == spacer_plan
+    expect result == refusal("--out would overwrite the plan")
+  })
+}
+
 test "a bad plan leaves the last picture as it was" with scenarios {
   with_tool(() => {
     _ = run_command("draw screw -o out.svg")
