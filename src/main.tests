@@ -1,5 +1,5 @@
 // These tests run the real main on a simulated machine.
-import server/scenarios { CommandResult, check_all_or_nothing, read_file, run_command }
+import server/scenarios { CommandResult, check_all_or_nothing, read_file, run_command, write_file }
 import ./model
 import ./samples
 
@@ -89,6 +89,27 @@ test "draw won't overwrite a plan that comes by standard input" with scenarios {
     result = run_command("draw - -o spacer", input: spacer_plan)
     expect read_file("spacer") == spacer_plan
     expect result == refusal("--out would overwrite the plan")
+  })
+}
+
+test "however a plan is given, draw saves over any file but that plan" (sketch: samples.Sketch)
+    with scenarios {
+  text = samples.text_of(sketch.plan())
+  with_tool(() => {
+    write_file("plan", text)
+    for source in ["plan", "./plan", "-"] {
+      result = run_command("draw {source} -o plan", input: text)
+      expect read_file("plan") == text
+      expect result == refusal("--out would overwrite the plan")
+
+      picture = run_command("draw {source}", input: text)
+      for earlier in ["", picture.stdout[..], "x".repeat(text.size)] {
+        write_file("out", earlier)
+        expect run_command("draw {source} -o out", input: text)
+          == CommandResult { exit_code: picture.exit_code }
+        expect read_file("out") == picture.stdout
+      }
+    }
   })
 }
 

@@ -34,6 +34,33 @@ expect_text out 'It could be 0.001 short or 0.001 long.'
 expect_exit 2 "$PROGRAM" check missing
 expect_text err 'no such file or folder'
 
+# The plan survives, whichever way it's read and whichever of its names the picture is given.
+cp spacer.plan original
+ln -s spacer.plan soft
+ln spacer.plan hard
+for target in spacer.plan soft hard; do
+  for command in \
+    '"$PROGRAM" draw spacer.plan -o $1' \
+    '"$PROGRAM" draw soft -o $1' \
+    '"$PROGRAM" draw - -o $1 < spacer.plan' \
+    'cat spacer.plan | "$PROGRAM" draw - -o $1' \
+    'cat spacer.plan | "$PROGRAM" draw /dev/stdin -o $1'
+  do
+    expect_exit 2 sh -c "$command" sh "$target"
+    expect_text err 'would overwrite the plan'
+    cmp original "$target"
+  done
+done
+
+# Looking for the plan mustn't read from a pipe or a stream that's meant for the picture.
+mkfifo pipe
+timeout 20 cat pipe > piped &
+expect_exit 1 timeout 20 "$PROGRAM" draw - -o pipe < spacer.plan
+wait
+expect_exit 1 "$PROGRAM" draw - -o /dev/stdout < spacer.plan
+expect_text out '</svg>'
+cmp out piped
+
 # A report that was lost mustn't look like a verdict.
 expect_exit 3 sh -c '"$PROGRAM" check spacer.plan > /dev/full'
 
