@@ -35,4 +35,5 @@
   editor may show the rest as a line of the plan.
 - A plan with no `need` is refused, so that it can't look like one that passes.
 - A plan with a mistake gives only the first mistake and its line, with no report or picture.
-- `draw` refuses to save over the plan that it's reading by name.
+- `draw` refuses to save over the plan that it's reading, or over an exact copy of it, even if the
+  plan comes by standard input.

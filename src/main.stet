@@ -22,8 +22,11 @@ Draw is cli.Cli { out as "-o --out FILE" }
 
 type Failure = bad_input(Text) | write_failed(Text)
 
-fn load(path: Path?) -> Plan {
-  bytes = io.reader_or_stdin(path).read_all() catch e { fail Failure.bad_input("{e}") }
+fn read_input(path: Path?) -> List<u8> {
+  io.reader_or_stdin(path).read_all() catch e { fail Failure.bad_input("{e}") }
+}
+
+fn parse(bytes: [u8]) -> Plan {
   text = bytes.utf8() else fail Failure.bad_input("the plan isn't UTF-8 text")
   parser.parse(text) catch e {
     fail Failure.bad_input(
@@ -36,10 +39,18 @@ fn write(out: Path?, text: Str) {
   io.save_or_print(out, add => add(text)) catch e { fail Failure.write_failed("{e}") }
 }
 
-fn refuse_to_overwrite(plan_path: Path?, out: Path?) {
-  (some(input), some(output)) = (plan_path, out) else return
-  is_same = io.is_same_file(input, output) catch e { fail Failure.write_failed("{e}") }
-  if is_same { fail Failure.bad_input("--out would overwrite the plan") }
+fn refuse_to_overwrite(plan_path: Path?, plan_bytes: [u8], out: Path?) {
+  output = out else return
+  is_plan = is_the_plan(output, plan_path, plan_bytes) catch e { fail Failure.write_failed("{e}") }
+  if is_plan { fail Failure.bad_input("--out would overwrite the plan") }
+}
+
+// A pipe doesn't say which file it's fed from, so the plan is known by its bytes as well as its
+// name.
+fn is_the_plan(path: Path, plan_path: Path?, plan_bytes: [u8]) -> Bool {
+  if plan_path is some(input) and io.is_same_file(input, path) { return true }
+  stat = io.stat(path) else return false
+  stat.kind is :file and stat.size == plan_bytes.size and io.read(path) == plan_bytes
 }
 
 // Returns whether every requirement passes.
@@ -51,13 +62,14 @@ fn run(command: Command) -> Bool {
 
   match command {
     :check(file) => {
-      analysis = verdict.analyze(load(file.path()))
+      analysis = verdict.analyze(parse(read_input(file.path())))
       write(none, report.write(analysis))
       analysis.all_pass()
     }
     :draw(file, options) => {
-      analysis = verdict.analyze(load(file.path()))
-      refuse_to_overwrite(file.path(), options.out?.path())
+      bytes = read_input(file.path())
+      analysis = verdict.analyze(parse(bytes))
+      refuse_to_overwrite(file.path(), bytes, options.out?.path())
       write(options.out?.path(), chart.draw(analysis))
       analysis.all_pass()
     }
