@@ -111,6 +111,12 @@ test "a long title or name widens the page" {
   expect_tidy_page(verdict.analyze(plan))
 }
 
+test "names stay apart when the browser takes their symbols from a wider font" {
+  name = "Ⅷ".repeat(6)
+  plan = parser.parse("surfaces {name}1 {name}2 c\nneed {name}2 to c 5 ±0.02")
+  expect_tidy_page(verdict.analyze(plan))
+}
+
 // Renumbers the versions as if each surface had been cut so many times before the plan began.
 fn after_earlier_cuts(take analysis: Analysis, counts: [u32]) -> Analysis {
   for edit version in analysis.history.finished { renumber(edit version, counts) }

@@ -181,10 +181,23 @@ pub fn Element.arrowhead_corners(self) -> (Int, Int, Int, Int) {
 
 const letters = ascii_set("Mlvz")
 
-// DejaVu Sans Mono's characters are 0.602 of its size wide, and reach 0.8 up and 0.25 down.
+// A character's width in thousandths of the font's size. DejaVu Sans Mono's are all alike, and a
+// browser takes those that it lacks from other fonts. The ones here were measured in Chromium.
+fn advance(char: Char) -> Int {
+  match char {
+    '①' => 900
+    '℃' => 1120
+    '✅' => 1250
+    'Ⅷ' => 1320
+    'ᙱ' => 1630
+    else => unicode.char_width(char) * 602
+  }
+}
+
+// Characters reach 0.8 of the font's size up, and 0.25 down.
 fn Element.text_corners(self) -> (Int, Int, Int, Int) {
   size = number((@style.get("font-size") else panic("text has a size")).trim_suffix("px"))
-  width = (unicode.display_width(@text) * size * 602).ceil_div(1000)
+  width = (@text.char_list().sum(advance) * size).ceil_div(1000)
   left = @number("x") - if @style.get("text-anchor") == "middle" { width / 2 } else { 0 }
   (left, @number("y") - (size * 4).ceil_div(5), left + width, @number("y") + size.ceil_div(4))
 }
