@@ -2,7 +2,7 @@
 import ./chart
 import ./history { Version }
 import ./parser
-import ./samples { Sketch }
+import ./samples { Letter, Sketch }
 import ./svg { Area, Card, Element }
 import ./verdict { Analysis }
 
@@ -105,7 +105,7 @@ test "nothing on the page covers anything else, or leaves its card" (sketch: Ske
 }
 
 test "a long title or name widens the page" {
-  long = each("x", "面").repeat(150)
+  long = each(Letter.all).text.repeat(150)
   (title, name) = each((long[..], "fit"), ("Pin", long[..]))
   plan = parser.parse("part {title}\nsurfaces a b\nneed a to b 5 ±0.02 as {name}")
   expect_tidy_page(verdict.analyze(plan))

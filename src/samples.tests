@@ -42,8 +42,22 @@ pub fn plan_of(cuts: [Span], needs: [Span]) -> Plan {
 // long chains pass as often as they exceed, and are seldom centered.
 type Slack = Int where -3 <= it <= 9
 
-// A name has this many characters more than it needs, which may be twice the usual width.
-data Padding { size: Int, is_wide: Bool } where 0 <= size <= 40
+// Some characters are in the picture's font, and a browser takes the rest from wider ones.
+pub table Letter | text: Str {
+  ascii          | "x"
+  latin          | "Ø"
+  greek          | "α"
+  cyrillic       | "Ж"
+  chinese        | "面"
+  circled        | "①"
+  unit           | "℃"
+  emoji          | "✅"
+  numeral        | "Ⅷ"
+  inuktitut      | "ᙱ"
+}
+
+// A name has this many letters more than it needs.
+data Padding { size: Int, letter: Letter } where 0 <= size <= 40
 
 data Cut { span: Span, is_stock: Bool, offset: Deviation, name: Padding }
 data Need { span: Span, below: Slack, above: Slack, name: Padding? }
@@ -51,9 +65,7 @@ data Need { span: Span, below: Slack, above: Slack, name: Padding? }
 // A plan with all that a planner can write: stock, uneven tolerances, and names of any length.
 pub data Sketch { title: Padding, surfaces: [Padding; 5], cuts: List<Cut>, needs: [Need; 3] }
 
-fn Padding.after(self, start: Str) -> Text {
-  start + (if @is_wide { "面" } else { "x" }).repeat(@size)
-}
+fn Padding.after(self, start: Str) -> Text { start + @letter.text.repeat(@size) }
 
 pub fn Sketch.plan(self) -> Plan {
   cuts = @cuts.first_items(16)
