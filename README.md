@@ -92,6 +92,7 @@ the worst case. They compare what's printed with [plain algebra](src/model.tests
 - **What the picture says.** The SVG is read back with its style sheet, for each arrow's label, color,
   direction and versions, and each card's verdict, notes and gauge.
 - **The picture's layout.** On the whole page, no text, label or arrow covers another or leaves its
-  card. Widths of text are worked out for a monospaced font, and not measured in a browser.
+  card. Widths of text are estimated, with extra room for symbols and alphabets that the font may
+  lack. The tests don't run a browser.
 - **Saving.** A picture is never left half written, or saved over the plan that it was drawn from.
 - **Size.** A plan of 100,000 cuts takes about a second.

@@ -1,6 +1,5 @@
 // Draws surface lines and the arrows between them. Numbers here are pixels.
 import markup
-import unicode
 import ./diagram { Arrow }
 import ./history { Version }
 import ./packing { Label, Span }
@@ -13,9 +12,16 @@ const label_margin = 9  // between a label and the arrowhead at each end
 const name_margin = 12
 const marker_margin = 3
 
-// The style sheet asks for a monospaced font, whose characters are about 0.6 of its size wide.
+// The room to leave for a text.
 pub fn text_width(text: Str, font_size: Int = 12) -> Int {
-  (unicode.display_width(text) * font_size * 61).ceil_div(100)
+  (text.char_list().sum(width_percent) * font_size).ceil_div(100)
+}
+
+// The style sheet asks for a monospaced font, whose characters are about 0.6 of its size wide. It
+// can be relied on for these Latin, Greek and Cyrillic letters. A browser may take any other
+// character from another font, where a few are over 1.6 of the size wide.
+fn width_percent(char: Char) -> Int {
+  if char is ' '..='ſ' | 'Ά'..='ώ' | 'Ѐ'..='џ' { 61 } else { 165 }
 }
 
 // Where each surface's line is drawn, and the width of them all with their names.
