@@ -1,15 +1,25 @@
 # Notes
 
 ## Open questions about the spec
+- **Should a second cut be checked for having metal left to remove?** It isn't, since the spec asks
+  only about finished dimensions. But this can pass a plan that makes scrap. Rough a face to
+  40.05 ±0.2, finish it to 40 ±0.01, and 40 ±0.02 passes, though a face that was roughed to 39.85 stays
+  there. Such an overlap of two versions could be flagged from the plan as it is. A cut that's wholly
+  in the air, such as 41 from a blank of 40, needs the plan to say on which side the metal is.
+- **Should the list's order be checked against the sizes?** It isn't. With `surfaces a b c`, a plan
+  can cut b at 10 and c at 5 from a, and pass, and the picture then shows c beyond b. Nor can a plan
+  say that a cut lies on the other side of a rough datum than of the finished one. It could refuse
+  an order that its sizes contradict, and let a cut give its own direction.
 - **Do sizes count, or only tolerances?** The spec speaks of tolerances and allowances. A chain can
   be tight enough and still be aimed at the wrong size, so every cut has a size too, and a
   requirement passes only if the chain's whole range lies within its limits.
 - **What ties the uncut surfaces together?** The spec doesn't mention the blank. Nothing is assumed
   about it: two uncut surfaces are tied only by a `stock` line, which has a tolerance like a cut's.
-- **Should a second cut be checked for having metal left to remove?** It isn't. The spec asks only
-  about finished dimensions, and a plan doesn't say on which side of a surface the metal is.
 - **Can a surface be measured from itself,** as in "polish off 0.01"? The spec says "from another",
   so that's refused.
+- **Should `draw` refuse to save over any plan?** It protects only the one that it read. It replaces
+  another plan like any other file, and so too a plan that was edited on its way in, as by
+  `sed … PLAN | chains draw - -o PLAN`.
 
 ## Rules that must always hold
 1. If a requirement is shown as passing, no part whose cuts are all in tolerance can break it.

@@ -48,11 +48,15 @@ These hold for every plan, once it has been read. They're proved against
 [a model of the machining](src/machining.stet), in which each cut lands at its actual size from
 wherever its datum is at that moment.
 
+The model takes two things on trust, and the program checks neither: that every cut finds metal to
+remove, and that the surfaces are listed in their true order. If a roughing cut leaves too little for
+the finishing cut, a real part can be out of tolerance though its requirement passes.
+
 - If a requirement passes, every part whose steps are all in tolerance meets it. If it exceeds, there
   is such a part that doesn't.
 - The worst case is exact: no such part is outside it, and one reaches each end.
-- The verdict is NO CHAIN just when the two surfaces trace back to different surfaces of the blank,
-  and the chain then ends on those two.
+- The verdict is NO CHAIN just when the two surfaces trace back to two surfaces of the blank that no
+  `stock` lines tie together. The chain then ends on those two.
 - A connected chain's steps add up to the finished dimension on every part, and none is in it twice.
 - Each cut is recorded against the version of its datum that existed at the time.
 - The amount to spare is the distance to the nearer limit. Any one step can be loosened by that much
@@ -60,8 +64,8 @@ wherever its datum is at that moment.
 - The amounts short and long are those of the shortest and longest parts that can be made in
   tolerance. The sentence under a PASS or an EXCEEDS puts each amount with its own word.
 - The word PASS is chosen for a passing verdict and no other.
-- `check` and `draw` exit with 0 only if every requirement passes. If they read the plan and write
-  their output, they exit with 0 or 1 by that alone.
+- When `check` or `draw` finishes its work, it exits with 0 if every requirement passes, and with 1 if
+  not. If it fails, it exits with neither. (`--help` checks nothing, and exits with 0.)
 
 For the picture, the proofs stop at the list of arrows and at a few sizes, before any SVG is written.
 
@@ -70,8 +74,8 @@ For the picture, the proofs stop at the list of arrows and at a few sizes, befor
   with the earlier step above.
 - A requirement's arrows lead from one of its ends to the other, marked with its verdict. There's a gap
   just when the chain is broken. Arrows on the same row share at most an end.
-- The surface lines are as far apart as each label asks. A card is taller than the height that's
-  worked out for its figure and for its notes, and wide enough for the width of its notes.
+- Given a width for each label, the surface lines are spaced to fit them all. Given the sizes of a
+  card's figure and notes, the card is big enough for them. Working out those sizes is only tested.
 
 ## What's checked at run time
 
@@ -87,8 +91,9 @@ the worst case. They compare what's printed with [plain algebra](src/model.tests
 
 - **Reading a plan.** A generated plan reads back as it was written, and examples cover the refusals
   and exit codes 2 and 3.
-- **The report's text:** turning numbers into digits, each row's words, the count of canceled steps and
-  the summary. The printed rows also have to add up to the printed worst case.
+- **The report's text:** printing each verdict by its own requirement, turning numbers into digits,
+  each row's words, the count of canceled steps and the summary. The printed rows also have to add up
+  to the printed worst case.
 - **What the picture says.** The SVG is read back with its style sheet, for each arrow's label, color,
   direction and versions, and each card's verdict, notes and gauge.
 - **The picture's layout.** On the whole page, no text, label or arrow covers another or leaves its
