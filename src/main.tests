@@ -125,3 +125,24 @@ test "a bad plan leaves the last picture as it was" with scenarios {
 test "whatever fails, no picture is left half written" with scenarios {
   with_tool(() => check_all_or_nothing("draw spacer -o out.svg"))
 }
+
+// Both commands refuse the plan with this message, and neither prints or saves anything else.
+fn expect_refused(plan: Str, message: Str) {
+  for command in ["check -", "draw -", "draw - -o refused.svg"] {
+    expect run_command(command, input: plan) == refusal(message)
+  }
+
+  expect read_file("refused.svg") is none
+}
+
+test "a size that's wholly negative is refused" with scenarios {
+  with_tool(() => {
+    message = "line 2: the size's upper limit is below zero"
+    expect_refused("surfaces a b\ncut 10 b from a 5 -6/-7\nneed a to b 0 ±3\n", message)
+    expect_refused("surfaces a b\nstock b from a 5 -5.001/-7\nneed a to b 0 ±3\n", message)
+    expect_refused("surfaces a b\nneed a to b 0 -0.001/-1\n", message)
+
+    reaches_zero = "surfaces a b\ncut 10 b from a {each("0 ±0.01", "5 -5/-7")}\nneed a to b 0 ±3\n"
+    expect run_command("check -", input: reaches_zero).exit_code == 0
+  })
+}
