@@ -7,7 +7,9 @@ pub type Microns = i128
 pub data Range { low: Microns, high: Microns }
 
 // A size as a drawing gives it. The deviations are signed, so 12 +0.02/-0.01 has a `lower` of -10.
-pub data Dimension { nominal: Int, upper: Int, lower: Int } where nominal >= 0 and lower <= upper
+// Some length of zero or more is always within its limits.
+pub data Dimension { nominal: Int, upper: Int, lower: Int }
+  where nominal >= 0 and lower <= upper and upper >= -nominal
 
 pub table Problem | message: Str {
   bad_length      | "expected millimeters, such as 12.5, in whole micrometers"

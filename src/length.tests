@@ -39,3 +39,22 @@ test "any length is shown digit for digit, even past 64 bits" (dimension: Dimens
   expect millimeters(sum) == model.millimeters(sum)
   expect dimension.tolerance_text() == model.tolerance(dimension)
 }
+
+test "a size is read just when its limits allow a length of zero or more" (
+  nominal: u8,
+  deviations: [Int; 2],
+) {
+  lower = min(deviations[0], deviations[1])
+  for upper in [max(deviations[0], deviations[1]), -Int(nominal), -Int(nominal) - 1] {
+    if upper < lower { continue }
+    tolerance = [upper, lower].map(deviation => signed_millimeters(deviation)).join("/")
+    is_read = {
+      _ = parse_dimension(model.millimeters(nominal), tolerance)
+      true
+    } catch _ {
+      false
+    }
+
+    expect is_read == (i128(nominal) + upper >= 0)
+  }
+}
