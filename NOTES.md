@@ -33,6 +33,7 @@
 ## Other rules
 - A cut lands on the side of its datum that the list of surfaces gives, so that order has to hold
   for every version of them. A size can be zero, but not negative.
+- A `stock`, `cut` or `need` whose upper limit is below zero is refused. `0 ±0.01` is fine.
 - A surface that's used before any cut has made it is taken to be a surface of the blank.
 - Cuts may share an operation's name. They still count as separate cuts, each with its own error.
 - `surfaces` can go on over several lines. A surface has to be listed before it's named elsewhere.

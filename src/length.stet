@@ -16,6 +16,7 @@ pub table Problem | message: Str {
   negative_size   | "a size can't be negative, since the order of the surfaces gives its direction"
   bad_tolerance   | "expected a tolerance, such as ±0.05, +-0.05 or +0.02/-0.01"
   reversed_limits | "the upper deviation has to come first, as in +0.02/-0.01"
+  negative_limits | "the size's upper limit is below zero"
 }
 
 type Millimeters = Decimal(3)
@@ -34,6 +35,7 @@ pub fn parse_dimension(size: Str, tolerance: Str) -> Dimension {
   if nominal < 0 { fail Problem.negative_size }
   (upper, lower) = parse_deviations(tolerance)
   if upper < lower { fail Problem.reversed_limits }
+  if upper < -nominal { fail Problem.negative_limits }
   Dimension { nominal, upper, lower }
 }
 
