@@ -1,7 +1,7 @@
-// Finds the chain of steps between two finished surfaces, and adds up its worst case.
-import ./history { History, Version, is_history_of, last_placed, times_cut }
+// Finds the chain of steps between two versions of surfaces, and adds up its worst case.
+import ./history { History, Version, distance, is_history_of, is_real, origin_of, stays_put }
 import ./length { Range }
-import ./machining { Part, are_tied, is_in_tolerance, measured, origin, position, size_of }
+import ./machining { Part, are_tied, is_in_tolerance, measured, origin, size_of }
 import ./plan { Plan, Requirement, Step }
 
 pub type Side = left | right
@@ -28,10 +28,32 @@ pub fn trace(plan: Plan, tracked: History, requirement: Requirement) -> Chain {
     }
   }
 
-  var left = tracked.finished[requirement.left], right = tracked.finished[requirement.right]
-  var links = List<Link>()
   proof stays_put(plan.steps, requirement.left, plan.steps.size)
   proof stays_put(plan.steps, requirement.right, plan.steps.size)
+  between(plan, tracked, tracked.finished[requirement.left], tracked.finished[requirement.right])
+}
+
+// Finds the chain between any two versions, with `from` as its left side.
+pub fn between(plan: Plan, tracked: History, from: Version, to: Version) -> Chain {
+  proved require is_history_of(plan, tracked)
+  proved require is_real(plan.steps, from) and is_real(plan.steps, to)
+  claim terminates
+  claim runs_back(plan.steps, result.links)
+  claim is_trail(tracked, on_side(result.links, :left), from, result.left_origin)
+  claim is_trail(tracked, on_side(result.links, :right), to, result.right_origin)
+  claim result.is_connected() == (origin_of(plan.steps, from) == origin_of(plan.steps, to))
+  claim if result.is_connected() {
+    every part: Part {
+      distance(plan.steps, part, from, to) == stack(result.links, part)
+    }
+  } else {
+    result.left_origin.surface == origin_of(plan.steps, from)
+      and result.right_origin.surface == origin_of(plan.steps, to)
+      and result.left_origin.number == 0
+      and result.right_origin.number == 0
+  }
+
+  var left = from, right = to, links = List<Link>()
 
   // Going back from the newer side, neither can pass the version where they meet. Stopping there is
   // what cancels the steps that they share.
@@ -39,17 +61,13 @@ pub fn trace(plan: Plan, tracked: History, requirement: Requirement) -> Chain {
     decreases left.born + right.born
     invariant is_real(plan.steps, left) and is_real(plan.steps, right)
     invariant every link in links { link.step >= max(left.born, right.born) }
-    invariant origin(plan.steps, left.surface, left.born)
-      == origin(plan.steps, requirement.left, plan.steps.size)
-    invariant origin(plan.steps, right.surface, right.born)
-      == origin(plan.steps, requirement.right, plan.steps.size)
-    invariant is_trail(tracked, on_side(links, :left), tracked.finished[requirement.left], left)
-    invariant is_trail(tracked, on_side(links, :right), tracked.finished[requirement.right], right)
+    invariant origin_of(plan.steps, left) == origin_of(plan.steps, from)
+    invariant origin_of(plan.steps, right) == origin_of(plan.steps, to)
+    invariant is_trail(tracked, on_side(links, :left), from, left)
+    invariant is_trail(tracked, on_side(links, :right), to, right)
     invariant every part: Part {
-      measured(plan, part, requirement)
-        == stack(links, part)
-          + position(plan.steps, part, right.surface, right.born)
-          - position(plan.steps, part, left.surface, left.born)
+      distance(plan.steps, part, from, to)
+        == stack(links, part) + distance(plan.steps, part, left, right)
     }
 
     side: Side = if left.born > right.born { :left } else { :right }
@@ -178,26 +196,6 @@ pub spec fn ends_on_the_blank(plan: Plan, requirement: Requirement, chain: Chain
     and chain.right_origin.surface == origin(plan.steps, requirement.right, plan.steps.size)
     and chain.left_origin.number == 0
     and chain.right_origin.number == 0
-}
-
-spec fn is_real(steps: [Step], version: Version) -> Bool {
-  version.born == last_placed(steps, version.surface, version.born)
-    and version.number == times_cut(steps, version.surface, version.born)
-}
-
-// Nothing about a surface changes after the step that last placed it.
-proof fn stays_put(steps: [Step], surface: Int, time: Int) {
-  require 0 <= time <= steps.size
-
-  spec born = last_placed(steps, surface, time)
-  claim last_placed(steps, surface, born) == born
-  claim times_cut(steps, surface, born) == times_cut(steps, surface, time)
-  claim origin(steps, surface, born) == origin(steps, surface, time)
-  claim every part: Part {
-    position(steps, part, surface, born) == position(steps, part, surface, time)
-  }
-
-  if time > 0 { stays_put(steps, surface, time - 1) }
 }
 
 // No part that's made in tolerance is outside the worst case.

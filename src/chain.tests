@@ -65,3 +65,18 @@ test "sums go past 64 bits without loss" {
     """)
     == "+0 +1 = 17999999999999999.998 to 18000000000000000.002, 0 canceled"
 }
+
+test "a chain can join the version that a cut replaced to the one that it made" {
+  plan = parser.parse("""
+    surfaces base seat top
+    stock top from base 51 ±0.5
+    cut 10 base from top 50 ±0.1
+    cut 20 seat from top 29.84 ±0.05
+    cut 40 seat from base 20 ±0.01
+    need base to seat 20 ±0.02
+    """)
+  tracked = history.track(plan)
+  chain = between(plan, tracked, tracked.measurements[3].replaced, tracked.measurements[3].made)
+  expect chain.path().map(link => "{link.sign()}{link.step}") == ["+2", "-1", "+3"]
+  expect worst_case(plan, chain.links) == Range { low: -320, high: 0 }
+}

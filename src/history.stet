@@ -1,12 +1,13 @@
 // Tracks the versions of each surface. A cut destroys one version and makes the next.
+import ./machining { Part, origin, position }
 import ./plan { Plan, Step, Surface }
 
 // `number` counts the cuts that the surface has had, so the blank's is 0. `born` is how many steps
 // were done when this version appeared, so step `born - 1` made it, or none did if that's 0.
 pub data Version { surface: Surface, number: Size, born: Size }
 
-// The version that a step was measured from, and the one that it made.
-pub data Measurement { datum: Version, made: Version }
+// The version that a step was measured from, the one that it made, and the one that it replaced.
+pub data Measurement { datum: Version, made: Version, replaced: Version }
 
 // There's a measurement for each step of the plan, and a finished version for each surface.
 pub data History { measurements: List<Measurement>, finished: List<Version> }
@@ -22,9 +23,10 @@ pub fn track(plan: Plan) -> History {
       is_current(plan.steps, current[surface], surface, at)
     }
 
-    number = current[step.surface].number + if step.source is :cut(_) { 1 } else { 0 }
+    replaced = current[step.surface]
+    number = replaced.number + if step.source is :cut(_) { 1 } else { 0 }
     made = Version { surface: step.surface, number, born: at + 1 }
-    measurements.push(Measurement { datum: current[step.datum], made })
+    measurements.push(Measurement { datum: current[step.datum], made, replaced })
     current[step.surface] = made
   }
 
@@ -50,6 +52,7 @@ pub spec fn is_measurement_of(steps: [Step], measurement: Measurement, at: Int) 
   0 <= at < steps.size
     and is_current(steps, measurement.datum, steps[at].datum, at)
     and is_current(steps, measurement.made, steps[at].surface, at + 1)
+    and is_current(steps, measurement.replaced, steps[at].surface, at)
 }
 
 // Whether `version` is the one that `surface` has once `time` steps are done.
@@ -73,4 +76,34 @@ pub spec fn times_cut(steps: [Step], surface: Int, time: Int) -> Int {
   step = steps[time - 1]
   is_cut = step.surface == surface and step.source is :cut(_)
   times_cut(steps, surface, time - 1) + if is_cut { 1 } else { 0 }
+}
+
+// Whether `version` is one that its surface has at some time.
+pub spec fn is_real(steps: [Step], version: Version) -> Bool {
+  version.born == last_placed(steps, version.surface, version.born)
+    and version.number == times_cut(steps, version.surface, version.born)
+}
+
+// Nothing about a surface changes after the step that last placed it.
+pub proof fn stays_put(steps: [Step], surface: Int, time: Int) {
+  require 0 <= time <= steps.size
+
+  spec born = last_placed(steps, surface, time)
+  claim last_placed(steps, surface, born) == born
+  claim times_cut(steps, surface, born) == times_cut(steps, surface, time)
+  claim origin(steps, surface, born) == origin(steps, surface, time)
+  claim every part: Part {
+    position(steps, part, surface, born) == position(steps, part, surface, time)
+  }
+
+  if time > 0 { stays_put(steps, surface, time - 1) }
+}
+
+// How far `to` lies to the right of `from` on one real part.
+pub spec fn distance(steps: [Step], part: Part, from: Version, to: Version) -> Int {
+  position(steps, part, to.surface, to.born) - position(steps, part, from.surface, from.born)
+}
+
+pub spec fn origin_of(steps: [Step], version: Version) -> Int {
+  origin(steps, version.surface, version.born)
 }

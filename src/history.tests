@@ -19,5 +19,7 @@ test "a cut keeps the version that it was measured from" {
       "a v2 from c v0",
       "c v1 from a v2",
     ]
+  expect history.measurements[1..].map(step => step.replaced.name(plan))
+    == ["a v0", "b v0", "a v1", "c v0"]
   expect history.finished.map(version => version.name(plan)) == ["a v2", "b v1", "c v1", "d v0"]
 }
