@@ -99,11 +99,7 @@ pub fn worst_case(plan: Plan, links: [Link]) -> Range {
   var total = Range { low: 0, high: 0 }
   for link in links {
     size = plan.steps[link.step].dimension.range()
-    total = if link.adds {
-      Range { low: total.low + size.low, high: total.high + size.high }
-    } else {
-      Range { low: total.low - size.high, high: total.high - size.low }
-    }
+    total = if link.adds { total.plus(size) } else { total.minus(size) }
   }
 
   total

@@ -23,6 +23,15 @@ type Millimeters = Decimal(3)
 
 pub fn Range.width(self) -> Microns { @high - @low }
 
+// The worst cases of a sum and of a difference, for two lengths that vary independently.
+pub fn Range.plus(self, other: Range) -> Range {
+  Range { low: @low + other.low, high: @high + other.high }
+}
+
+pub fn Range.minus(self, other: Range) -> Range {
+  Range { low: @low - other.high, high: @high - other.low }
+}
+
 pub fn Dimension.range(self) -> Range {
   claim result.low == @nominal + @lower and result.high == @nominal + @upper
 

@@ -8,19 +8,31 @@ pub data Position { origin: Surface, factors: List<Int> }
 
 pub data Answer { left: Position, right: Position }
 
-pub fn solve(plan: Plan, requirement: Requirement) -> Answer {
-  var positions = List.filled_by(plan.surfaces.size, origin => Position {
+// Where each surface lies once `time` steps are done.
+pub fn positions(plan: Plan, time: Int) -> List<Position> {
+  var places = List.filled_by(plan.surfaces.size, origin => Position {
     origin,
     factors: List.filled(plan.steps.size, 0),
   })
 
-  for at, step in plan.steps {
-    var position = copy positions[step.datum]
+  for at, step in plan.steps[..time] {
+    var position = copy places[step.datum]
     position.factors[at] = if step.surface > step.datum { 1 } else { -1 }
-    positions[step.surface] = position
+    places[step.surface] = position
   }
 
-  Answer { left: positions[requirement.left], right: positions[requirement.right] }
+  places
+}
+
+pub fn solve(plan: Plan, requirement: Requirement) -> Answer {
+  finished = positions(plan, plan.steps.size)
+  Answer { left: finished[requirement.left], right: finished[requirement.right] }
+}
+
+// Where a step's surface lies just after it, less where it lay just before.
+pub fn shift(plan: Plan, at: Int) -> Answer {
+  surface = plan.steps[at].surface
+  Answer { left: positions(plan, at)[surface], right: positions(plan, at + 1)[surface] }
 }
 
 // How much the dimension grows when that step's size does.
