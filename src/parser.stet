@@ -18,6 +18,7 @@ table Keyword | form: Str {
 
 // What has been read so far.
 type Draft {
+  line: Int = 0,  // the number of the one that's being read
   title: Text? = none,
   surfaces: Map<Text, Surface> = Map(),
   steps: List<Step> = [],
@@ -27,14 +28,15 @@ type Draft {
 
 pub fn parse(text: Str) -> Plan {
   var draft = Draft {}
-  for index, line in text.trim_prefix("\u{feff}").lines() {
+  for line in text.trim_prefix("\u{feff}").lines() {
+    draft.line += 1
     draft.read_line(line) catch e {
       message: Text = match e {
         Mistake(mistake) => mistake.message
         length.Problem(problem) => problem.message
       }
 
-      fail Error { line: index + 1, message }
+      fail Error { line: draft.line, message }
     }
   }
 
@@ -128,7 +130,7 @@ fn Draft.add_step(
 
   @used_surfaces.add(surface)
   @used_surfaces.add(datum)
-  @steps.push(Step { source, surface, datum, dimension })
+  @steps.push(Step { line: @line, source, surface, datum, dimension })
 }
 
 // Stock describes the blank, so it can't move a surface that an earlier step relied on.

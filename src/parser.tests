@@ -18,12 +18,14 @@ test "every kind of line is read" {
     surfaces: ["head", "shoulder", "tip"],
     steps: [
       Step {
+        line: 6,
         source: :stock,
         surface: 2,
         datum: 0,
         dimension: Dimension { nominal: 42_000, upper: 500, lower: -500 },
       },
       Step {
+        line: 7,
         source: :cut("10"),
         surface: 1,
         datum: 2,

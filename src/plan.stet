@@ -7,8 +7,9 @@ pub type Surface = Size
 // A step places a surface. The blank's supplier does that for stock, and the machinist for a cut.
 pub type Source = stock | cut(operation: Text)
 
-// `surface` is placed at `dimension` from `datum`, on the side where the plan lists it.
-pub data Step { source: Source, surface: Surface, datum: Surface, dimension: Dimension }
+// `surface` is placed at `dimension` from `datum`, on the side where the plan lists it. `line` is
+// where the plan says so, counting from 1.
+pub data Step { line: Int, source: Source, surface: Surface, datum: Surface, dimension: Dimension }
   where surface != datum
 
 // A dimension that the finished part has to have. Its name may be empty.

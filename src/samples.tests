@@ -21,6 +21,7 @@ pub fn plan_of(cuts: [Span], needs: [Span]) -> Plan {
   var steps = List<Step>()
   for at, cut in cuts {
     steps.push(Step {
+      line: at + 3,  // as `text_of` writes it
       source: :cut("{10 * (at + 1)}"),
       surface: cut.to,
       datum: cut.from,
