@@ -146,3 +146,69 @@ test "a size that's wholly negative is refused" with scenarios {
     expect run_command("check -", input: reaches_zero).exit_code == 0
   })
 }
+
+fn no_metal(line: Int, cut: Str, shift: Str, lines: Str) -> Text {
+  "line {line}: {cut} may find no metal, since a surface can only move one way. "
+    + "Its shift to the right is {shift}, which adds up from lines {lines}."
+}
+
+test "a finishing cut that overlaps the roughing cut is refused" with scenarios {
+  with_tool(
+    () => expect_refused(
+      "surfaces a b\ncut 10 b from a 40.05 ±0.2\ncut 20 b from a 40 ±0.01\nneed a to b 40 ±0.02\n",
+      no_metal(3, "op 20 on `b`", "-0.260 to 0.160", "2 and 3"),
+    )
+  )
+}
+
+test "a cut that goes back the other way is refused" with scenarios {
+  plan = """
+    surfaces a b
+    stock b from a 41 ±0.3
+    cut 10 b from a 40 ±0.05
+    cut 20 b from a 40.2 ±0.01
+    need a to b 40.2 ±0.02
+    """
+  with_tool(
+    () => expect_refused(
+      plan,
+      no_metal(4, "op 20 on `b`", "0.140 to 0.260", "3 and 4") + " The cut on line 3 goes left.",
+    )
+  )
+}
+
+fn seat_plan(rough_size: Str) -> Text {
+  """
+    surfaces base seat top
+    stock top from base 51 ±0.5
+    cut 10 base from top 50 ±0.1
+    cut 20 seat from top {rough_size} ±0.05
+    cut 40 seat from base 20 ±0.01
+    need base to seat 20 ±0.02
+    """
+}
+
+test "a shift may reach zero once shared steps cancel, but not cross it" with scenarios {
+  report = """
+    Untitled part
+    Sizes are in millimeters.
+
+    PASS: base to seat
+      + op 40  seat v2 from base v1  20.000  ±0.010
+      2 shared steps cancel.
+      worst case  19.990 to 20.010
+      allowed     19.980 to 20.020
+      It has 0.010 to spare.
+
+    1 requirement: 1 passing, 0 exceeding, 0 with no chain.
+
+    """
+  with_tool(() => {
+    expect run_command("check -", input: seat_plan("29.84"))
+      == CommandResult { exit_code: 0, stdout: report }
+    expect_refused(
+      seat_plan("29.841"),
+      no_metal(5, "op 40 on `seat`", "-0.319 to 0.001", "3, 4 and 5"),
+    )
+  })
+}
