@@ -1,7 +1,7 @@
 // What happens at the machine, as the claims see it. Nothing here knows of versions or chains, so
 // that the code which finds them has something independent to be proved against.
 import ./length { Dimension }
-import ./plan { Plan, Requirement, Step }
+import ./plan { Direction, Plan, Requirement, Step }
 
 // One real part: where each surface of its blank lay, and the size that each step came out at.
 pub spec data Part { blank: List<Int>, sizes: List<Int> }
@@ -53,3 +53,36 @@ pub spec fn are_tied(plan: Plan, requirement: Requirement) -> Bool {
   origin(plan.steps, requirement.left, plan.steps.size)
     == origin(plan.steps, requirement.right, plan.steps.size)
 }
+
+// How far step `at` moves its surface to the right.
+pub spec fn shift(steps: [Step], part: Part, at: Int) -> Int {
+  step = steps.get(at) else return 0
+  position(steps, part, step.surface, at + 1) - position(steps, part, step.surface, at)
+}
+
+// Only a cut has a shift, and only if its surface before it is tied to its surface after it.
+pub spec fn has_shift(steps: [Step], at: Int) -> Bool {
+  step = steps.get(at) else return false
+  step.source is :cut(_) and origin(steps, step.surface, at) == origin(steps, step.surface, at + 1)
+}
+
+// Whether step `at` shifts its surface that way on some part that's made in tolerance.
+pub spec fn can_move(steps: [Step], at: Int, direction: Direction) -> Bool {
+  has_shift(steps, at) and any part: Part {
+    is_in_tolerance(steps, part)
+      and if direction is :left { shift(steps, part, at) < 0 } else { shift(steps, part, at) > 0 }
+  }
+}
+
+// In the first `time` steps, no surface could be shifted both left and right, by one cut or by two.
+pub spec fn moves_one_way(steps: [Step], time: Int) -> Bool {
+  time <= steps.size and every one in 0..time {
+    every other in 0..time {
+      if steps[one].surface == steps[other].surface {
+        not (can_move(steps, one, :left) and can_move(steps, other, :right))
+      }
+    }
+  }
+}
+
+pub spec fn is_machinable(plan: Plan) -> Bool { moves_one_way(plan.steps, plan.steps.size) }

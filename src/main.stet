@@ -3,10 +3,15 @@ import cli
 import io
 import system
 import ./chart
+import ./machining { is_machinable }
 import ./parser
 import ./plan { Plan }
 import ./report
 import ./verdict
+
+// A plan that can't be machined as written never gets a report or a picture.
+claim before report.write(analysis) { is_machinable(analysis.plan) }
+claim before chart.draw(analysis) { is_machinable(analysis.plan) }
 
 // Finds the chain of cuts behind each finished dimension of a machining plan.
 type Command =

@@ -212,3 +212,29 @@ test "a shift may reach zero once shared steps cancel, but not cross it" with sc
     )
   })
 }
+
+// Takes out each step that's refused in turn, as a planner might, until the plan is accepted.
+fn expect_the_models_refusals(first_plan: Plan) {
+  var plan = copy first_plan
+  while model.refusal(plan) is some(expected) {
+    expect_refused(samples.text_of(plan), expected.message)
+    plan = samples.without_step(plan, expected.step)
+  }
+
+  analysis = verdict.analyze(plan)
+  exit_code: u8 = if analysis.all_pass() { 0 } else { 1 }
+  expect run_command("check -", input: samples.text_of(plan))
+    == CommandResult { exit_code, stdout: report.write(analysis) }
+  expect run_command("draw -", input: samples.text_of(plan))
+    == CommandResult { exit_code, stdout: chart.draw(analysis) }
+}
+
+test "a plan is refused just where plain algebra finds its first fault" (
+  tangle: samples.Tangle,
+  sketch: samples.Sketch,
+) with scenarios {
+  with_tool(() => {
+    expect_the_models_refusals(tangle.plan())
+    expect_the_models_refusals(sketch.plan())
+  })
+}

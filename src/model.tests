@@ -144,3 +144,37 @@ pub fn summary(plan: Plan) -> Text {
   total = verdicts.size.with_noun("requirement", "requirements")
   "{total}: {counts[0]} passing, {counts[1]} exceeding, {counts[2]} with no chain."
 }
+
+// Why a plan can't be machined, and the step whose line the message begins with.
+pub data Refusal { step: Int, message: Text }
+
+pub fn refusal(plan: Plan) -> Refusal? {
+  shifts = List.filled_by(plan.steps.size, at => {
+    if plan.steps[at].source is :stock { none } else { shift(plan, at).worst_case(plan) }
+  })
+
+  indexes = List.filled_by(plan.steps.size, at => Int(at))
+  for at, step in plan.steps {
+    worst = shifts[at] else continue
+    cuts = indexes[..=at].filter(cut => plan.steps[cut].surface == step.surface)
+    left = cuts.first_where(cut => shifts[cut] is some(moved) and moved.low < 0) else continue
+    right = cuts.first_where(cut => shifts[cut] is some(moved) and moved.high > 0) else continue
+
+    lines = shift(plan, at).steps().sorted().map(each => "{plan.steps[each].line}")
+    var message = "line {step.line}: {step_name(plan, at)} on `{plan.surfaces[step.surface]}` "
+    message.add("may find no metal, since a surface can only move one way. ")
+    message.add("Its shift to the right is {range(worst)}, which adds up from lines ")
+    message.add("{lines[..lines.size - 1].join(", ")} and {lines[lines.size - 1]}.")
+    if left < at {
+      message.add(" The cut on line {plan.steps[left].line} goes left.")
+    }
+
+    if right < at {
+      message.add(" The cut on line {plan.steps[right].line} goes right.")
+    }
+
+    return Refusal { step: at, message }
+  }
+
+  none
+}

@@ -4,6 +4,8 @@ import ./length { Dimension }
 // A surface's place in the plan's list, which runs from left to right along the axis.
 pub type Surface = Size
 
+pub type Direction = left | right
+
 // A step places a surface. The blank's supplier does that for stock, and the machinist for a cut.
 pub type Source = stock | cut(operation: Text)
 

@@ -75,13 +75,13 @@ pub fn Sketch.plan(self) -> Plan {
   for at, name in @surfaces { plan.surfaces[at] = name.after(plan.surfaces[at]) }
 
   for at, cut in cuts {
-    // The parser refuses stock that follows a cut, or that moves a surface which is in use.
-    can_be_stock = plan.steps[..at].all(earlier => {
-      earlier.source is :stock and earlier.surface != cut.span.to and earlier.datum != cut.span.to
-    })
-
     operation = cut.name.after("{at / 2}")
-    plan.steps[at].source = if cut.is_stock and can_be_stock { :stock } else { :cut(operation) }
+    plan.steps[at].source = if cut.is_stock and can_be_stock(plan, at) {
+      :stock
+    } else {
+      :cut(operation)
+    }
+
     plan.steps[at].dimension.nominal += cut.offset
   }
 
@@ -93,11 +93,50 @@ pub fn Sketch.plan(self) -> Plan {
   plan
 }
 
+// The parser refuses stock that follows a cut, or that moves a surface which is in use.
+fn can_be_stock(plan: Plan, at: Int) -> Bool {
+  surface = plan.steps[at].surface
+  plan.steps[..at].all(earlier => {
+    earlier.source is :stock and earlier.surface != surface and earlier.datum != surface
+  })
+}
+
 fn Need.aimed(self, plan: Plan, requirement: Requirement) -> Dimension {
   worst = model.solve(plan, requirement).worst_case(plan) else return requirement.dimension
   nominal = requirement.dimension.nominal
   lower = Int(worst.low) - @below - nominal
   Dimension { nominal, lower, upper: max(lower, Int(worst.high) + @above - nominal) }
+}
+
+// Sizes of a few micrometers, so that versions often overlap, just touch, or pass each other.
+type Tiny = Int where 0 <= it <= 6
+
+data CloseCut { from: Place, to: Place, size: Tiny, is_loose: Bool, is_stock: Bool }
+  where from != to
+
+// A plan that's likely to have faults.
+pub data Tangle { cuts: [CloseCut; 14], needs: [Span; 2] }
+
+pub fn Tangle.plan(self) -> Plan {
+  var plan =
+    plan_of(@cuts.map(cut => Span { from: cut.from, to: cut.to, upper: 0, lower: 0 }), @needs)
+  for at, cut in @cuts {
+    plan.steps[at].dimension = Dimension {
+      nominal: cut.size,
+      upper: if cut.is_loose { 1 } else { 0 },
+      lower: 0,
+    }
+
+    if cut.is_stock and can_be_stock(plan, at) { plan.steps[at].source = :stock }
+  }
+
+  plan
+}
+
+pub fn without_step(take plan: Plan, at: Int) -> Plan {
+  plan.steps.remove(at)
+  for edit step in plan.steps[at..] { step.line -= 1 }
+  plan
 }
 
 // Writes a plan as a planner would.
