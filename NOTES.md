@@ -1,11 +1,6 @@
 # Notes
 
 ## Open questions about the spec
-- **Should a second cut be checked for having metal left to remove?** It isn't, since the spec asks
-  only about finished dimensions. But this can pass a plan that makes scrap. Rough a face to
-  40.05 ±0.2, finish it to 40 ±0.01, and 40 ±0.02 passes, though a face that was roughed to 39.85 stays
-  there. Such an overlap of two versions could be flagged from the plan as it is. A cut that's wholly
-  in the air, such as 41 from a blank of 40, needs the plan to say on which side the metal is.
 - **Should the list's order be checked against the sizes?** It isn't. With `surfaces a b c`, a plan
   can cut b at 10 and c at 5 from a, and pass, and the picture then shows c beyond b. Nor can a plan
   say that a cut lies on the other side of a rough datum than of the finished one. It could refuse
@@ -29,6 +24,8 @@
 4. A requirement with no connecting chain is never shown as passing.
 5. The picture says what the report says, and highlights each chain that could exceed its allowance.
 6. No arrow or label in the picture hides another.
+7. In an accepted plan, a surface's shifts all go the same way, on every part made in tolerance.
+8. A plan is refused for a shift only if it really has that fault, to the micrometer.
 
 ## Other rules
 - A cut lands on the side of its datum that the list of surfaces gives, so that order has to hold
@@ -45,6 +42,8 @@
 - A comment is refused if it has a line break other than LF or CR LF in it, such as a lone CR. An
   editor may show the rest as a line of the plan.
 - A plan with no `need` is refused, so that it can't look like one that passes.
+- If several earlier cuts went the other way from one that's refused, the message gives the first.
+  A cut that isn't judged doesn't free its surface to turn back.
 - A plan with a mistake gives only the first mistake and its line, with no report or picture.
 - `draw` refuses to save over the plan that it's reading, or over an exact copy of it, even if the
   plan comes by standard input.

@@ -3,11 +3,13 @@ import cli
 import io
 import system
 import ./chart
+import ./fault
 import ./machining { is_machinable }
 import ./parser
 import ./plan { Plan }
 import ./report
-import ./verdict
+import ./verdict { Analysis }
+import ./wording
 
 // A plan that can't be machined as written never gets a report or a picture.
 claim before report.write(analysis) { is_machinable(analysis.plan) }
@@ -40,6 +42,13 @@ fn parse(bytes: [u8]) -> Plan {
   }
 }
 
+fn analyze_or_refuse(take plan: Plan) -> Analysis {
+  claim succeeds == is_machinable(old plan)
+
+  if fault.find(plan) is some(found) { fail Failure.bad_input(wording.refusal(plan, found)) }
+  verdict.analyze(plan)
+}
+
 fn write(out: Path?, text: Str) {
   io.save_or_print(out, add => add(text)) catch e { fail Failure.write_failed("{e}") }
 }
@@ -67,13 +76,13 @@ fn run(command: Command) -> Bool {
 
   match command {
     :check(file) => {
-      analysis = verdict.analyze(parse(read_input(file.path())))
+      analysis = analyze_or_refuse(parse(read_input(file.path())))
       write(none, report.write(analysis))
       analysis.all_pass()
     }
     :draw(file, options) => {
       bytes = read_input(file.path())
-      analysis = verdict.analyze(parse(bytes))
+      analysis = analyze_or_refuse(parse(bytes))
       refuse_to_overwrite(file.path(), bytes, options.out?.path())
       write(options.out?.path(), chart.draw(analysis))
       analysis.all_pass()

@@ -35,7 +35,7 @@ test "a missing chain is enough to exit with 1" with scenarios {
 test "either command exits with 0 just when the model passes every requirement" (
   sketch: samples.Sketch,
 ) with scenarios {
-  plan = sketch.plan()
+  plan = sketch.machinable_plan()
   all_pass = plan.requirements.all(need => model.verdict(plan, need) == "PASS")
   with_tool(
     () => for command in ["check -", "draw -"] {
@@ -94,7 +94,7 @@ test "draw won't overwrite a plan that comes by standard input" with scenarios {
 
 test "however a plan is given, draw saves over any file but that plan" (sketch: samples.Sketch)
     with scenarios {
-  text = samples.text_of(sketch.plan())
+  text = samples.text_of(sketch.machinable_plan())
   with_tool(() => {
     write_file("plan", text)
     for source in ["plan", "./plan", "-"] {
@@ -236,5 +236,46 @@ test "a plan is refused just where plain algebra finds its first fault" (
   with_tool(() => {
     expect_the_models_refusals(tangle.plan())
     expect_the_models_refusals(sketch.plan())
+  })
+}
+
+// Returns what `check` complains of in these steps, which start on line 2.
+fn complaint(steps: Str) -> Text {
+  result = run_command("check -", input: "surfaces a b c\n{steps}\nneed a to b 0 ±100")
+  result.stderr.trim_prefix("chains: ").trim_end()
+}
+
+test "a cut that leaves its surface where it was sets no direction" with scenarios {
+  with_tool(() => {
+    start = "cut 10 b from a 40 ±0\ncut 20 b from a 40 ±0\n"
+    expect complaint(start + "cut 30 b from a {each("39", "41")} ±0") == ""
+    expect complaint(
+      start + "cut 30 b from a 41 ±0\ncut 40 b from a 42 ±0\ncut 50 b from a 42 ±0.001"
+    )
+      == no_metal(6, "op 50 on `b`", "-0.001 to 0.001", "5 and 6")
+        + " The cut on line 4 goes right."
+  })
+}
+
+test "an untied cut isn't judged, and the surface keeps its direction past it" with scenarios {
+  with_tool(() => {
+    start = "cut 10 b from a 41 ±0\ncut 20 b from a 40 ±0\ncut 30 b from c 5 ±9\n"
+    expect complaint(start) == ""
+    expect complaint(start + "cut 40 b from a 40 ±0\ncut 50 b from a 40.001 ±0")
+      == no_metal(6, "op 50 on `b`", "0.001 to 0.001", "5 and 6") + " The cut on line 3 goes left."
+  })
+}
+
+test "a first cut is judged if it's tied to the blank's surface that it replaces" with scenarios {
+  with_tool(() => {
+    expect complaint("cut 10 b from a 40 ±0.1\n\n// Turn it over.\ncut 20 a from b 40 ±0")
+      == no_metal(5, "op 20 on `a`", "-0.100 to 0.100", "2 and 5")
+  })
+}
+
+test "a mistake in reading a line comes before a cut that may find no metal" with scenarios {
+  with_tool(() => {
+    expect complaint("cut 10 b from a 40 ±1\ncut 20 b from a 40 ±1\ncut 30 c from a 5 -6/-7")
+      == "line 4: the size's upper limit is below zero"
   })
 }

@@ -68,7 +68,16 @@ pub data Sketch { title: Padding, surfaces: [Padding; 5], cuts: List<Cut>, needs
 
 fn Padding.after(self, start: Str) -> Text { start + @letter.text.repeat(@size) }
 
-pub fn Sketch.plan(self) -> Plan {
+pub fn Sketch.plan(self) -> Plan { @with_needs_aimed(@unaimed_plan()) }
+
+// The same, without the cuts that would get it refused.
+pub fn Sketch.machinable_plan(self) -> Plan {
+  var plan = @unaimed_plan()
+  while model.refusal(plan) is some(refusal) { plan = without_step(plan, refusal.step) }
+  @with_needs_aimed(plan)
+}
+
+fn Sketch.unaimed_plan(self) -> Plan {
   cuts = @cuts.first_items(16)
   var plan = plan_of(cuts.map(cut => cut.span), @needs.map(need => need.span))
   plan.title = @title.after("Part")
@@ -85,6 +94,10 @@ pub fn Sketch.plan(self) -> Plan {
     plan.steps[at].dimension.nominal += cut.offset
   }
 
+  plan
+}
+
+fn Sketch.with_needs_aimed(self, take plan: Plan) -> Plan {
   for at, need in @needs {
     plan.requirements[at].name = need.name.map(name => name.after("press fit")) else ""
     plan.requirements[at].dimension = need.aimed(plan, plan.requirements[at])

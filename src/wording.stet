@@ -1,4 +1,6 @@
-// The words that the report and the picture share, so that the two can't disagree.
+// The words that the report and the picture share, so that the two can't disagree, and the refusals
+// that take their place.
+import ./fault { AirCut, Fault }
 import ./length { Range, millimeters }
 import ./margin { long_by, short_by, spare }
 import ./plan { Plan, Requirement, Source }
@@ -76,4 +78,30 @@ pub fn summary(analysis: Analysis) -> Text {
   unchained = analysis.findings.count(finding => finding.verdict is :no_chain)
   total = analysis.findings.size.with_noun("requirement", "requirements")
   "{total}: {analysis.passing_count()} passing, {exceeding} exceeding, {unchained} with no chain."
+}
+
+// Says why a plan can't be machined, beginning with the line at fault.
+pub fn refusal(plan: Plan, fault: Fault) -> Text {
+  match fault {
+    :air_cut(found) => air_cut_refusal(plan, found)
+  }
+}
+
+fn air_cut_refusal(plan: Plan, found: AirCut) -> Text {
+  step = plan.steps[found.cut]
+  lines = found.links.reversed().map(link => "{plan.steps[link.step].line}")
+  var text = "line {step.line}: {source_label(step.source)} on `{plan.surfaces[step.surface]}` "
+    + "may find no metal, since a surface can only move one way. "
+    + "Its shift to the right is {found.shift.text()}, which adds up from lines {listed(lines)}."
+  if found.earlier is some(move) {
+    text.add(" The cut on line {plan.steps[move.cut].line} goes {move.direction.name}.")
+  }
+
+  text
+}
+
+// Returns a list such as "3, 4 and 5".
+fn listed(items: [Text]) -> Text {
+  if items.size < 2 { return items.join("") }
+  "{items[..items.size - 1].join(", ")} and {items[items.size - 1]}"
 }

@@ -1,20 +1,31 @@
 #!/bin/sh
-# Runs a plan far larger than any real part's. Two of its 100 surfaces are cut from each other
-# 100,000 times, and the rest hang from the last of those cuts or from the blank.
+# Runs plans far larger than any real part's.
 set -eu
 
-awk 'BEGIN {
-  printf "surfaces"; for (i = 0; i < 100; i++) printf " s%d", i; print ""
-  print "stock s2 from s0 2 +-0.001"
-  for (i = 0; i < 100000; i++) printf "cut %d s%d from s%d 1 +-0.001\n", i, 1 - i % 2, i % 2
-  for (i = 3; i < 100; i++) printf "cut last s%d from s0 %d +-0.001\n", i, i
-  for (i = 4; i < 100; i++) printf "need s3 to s%d %d +-0.002\n", i, i - 3
-  print "need s0 to s2 2 +-100"
-}' > large.plan
+# Two of 100 surfaces are cut from each other 100,000 times, and the rest hang from the last of those
+# cuts or from the blank. s1 is cut at 1 from s0, and s0 at the size that's given from s1.
+leapfrog() {
+  awk -v size="$1" 'BEGIN {
+    printf "surfaces"; for (i = 0; i < 100; i++) printf " s%d", i; print ""
+    print "stock s2 from s0 2 +-0.001"
+    for (i = 0; i < 100000; i++)
+      printf "cut %d s%d from s%d %s +-0.001\n", i, 1 - i % 2, i % 2, i % 2 ? size : 1
+    for (i = 3; i < 100; i++) printf "cut last s%d from s0 %d +-0.001\n", i, i
+    for (i = 4; i < 100; i++) printf "need s3 to s%d %d +-0.002\n", i, i - 3
+    print "need s0 to s2 102 +-100"
+  }'
+}
 
-code=0
-"$PROGRAM" check large.plan > report || code=$?
-test "$code" = 1
+# Checks a plan, saves what's printed in the files report and error, and expects an exit code. The
+# time limit is far beyond what's needed, but not enough to trace a long chain for every cut.
+check() {
+  code=0
+  timeout 20 "$PROGRAM" check "$1" > report 2> error || code=$?
+  test "$code" = "$2" || { echo "$1: expected exit code $2, but got $code"; exit 1; }
+}
+
+leapfrog 1.002 > large.plan
+check large.plan 1
 grep -qF '97 requirements: 96 passing, 1 exceeding, 0 with no chain.' report
 grep -qF '100000 shared steps cancel.' report
 grep -qF 'It could be 0.001 short or 0.001 long.' report
@@ -23,3 +34,26 @@ grep -qF 'It could be 0.001 short or 0.001 long.' report
 { "$PROGRAM" draw large.plan || echo "exit $?"; } | grep -e '>PASS<' -e '^</svg>' -e '^exit' > marks
 test "$(grep -c '>PASS<' marks)" = 96
 test "$(tail -n 2 marks | tr '\n' ' ')" = '</svg> exit 1 '
+
+leapfrog 1 > in-place.plan
+check in-place.plan 2
+grep -qF 'line 4: op 1 on `s0` may find no metal' error
+
+# Two chains grow from the blank's end, and x is cut from the tip of each in turn. So its shifts add
+# up from as many as 66,000 steps. The last one can only just reach zero.
+awk 'BEGIN {
+  n = 33334
+  printf "surfaces a0"; for (i = 1; i <= n; i++) printf " a%d b%d", i, i; print " x"
+  for (i = 1; i <= n; i++) {
+    printf "cut %d a%d from a%d 1 +0.001/0\n", i, i, i - 1
+    printf "cut %d b%d from %s%d 1 +0.001/0\n", i, i, i == 1 ? "a" : "b", i - 1
+    printf "cut %d x from %s%d %d +-0\n", i, i % 2 ? "a" : "b", i, 100 * i
+  }
+  printf "cut last x from a%d 3333433.334 +-0\nneed a%d to x 3333433.334 +-0\n", n, n
+}' > forked.plan
+check forked.plan 0
+
+sed 's/3333433.334/3333433.333/' forked.plan > crossed.plan
+check crossed.plan 2
+grep -qF 'is -0.001 to 66.667, which adds up from lines 2, 3, 5, 6, ' error
+grep -qF ', 100001, 100002, 100003 and 100004. The cut on line 7 goes right.' error
