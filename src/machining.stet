@@ -85,4 +85,45 @@ pub spec fn moves_one_way(steps: [Step], time: Int) -> Bool {
   }
 }
 
-pub spec fn is_machinable(plan: Plan) -> Bool { moves_one_way(plan.steps, plan.steps.size) }
+// A surface that no requirement names may have been cut off the part.
+pub spec fn is_needed(plan: Plan, surface: Int) -> Bool {
+  any requirement in plan.requirements {
+    requirement.left == surface or requirement.right == surface
+  }
+}
+
+// Whether `surface` is needed, and is tied to the blank's surface `base` once it's finished.
+pub spec fn hangs_from(plan: Plan, surface: Int, base: Int) -> Bool {
+  is_needed(plan, surface) and origin(plan.steps, surface, plan.steps.size) == base
+}
+
+// Both are needed, and `left` is the nearest such surface before `right` that's tied to it.
+pub spec fn are_neighbors(plan: Plan, left: Int, right: Int) -> Bool {
+  base = origin(plan.steps, right, plan.steps.size)
+  left < right
+    and is_needed(plan, right)
+    and hangs_from(plan, left, base)
+    and every surface in left + 1..right { not hangs_from(plan, surface, base) }
+}
+
+// `right` ends up left of `left` on every part that's made in tolerance.
+pub spec fn are_reversed(steps: [Step], left: Int, right: Int) -> Bool {
+  every part: Part {
+    if is_in_tolerance(steps, part) {
+      position(steps, part, right, steps.size) < position(steps, part, left, steps.size)
+    }
+  }
+}
+
+// No two neighbors among the first `count` surfaces are reversed.
+pub spec fn is_in_order(plan: Plan, count: Int) -> Bool {
+  every right in 0..count {
+    every left in 0..right {
+      if are_neighbors(plan, left, right) { not are_reversed(plan.steps, left, right) }
+    }
+  }
+}
+
+pub spec fn is_machinable(plan: Plan) -> Bool {
+  moves_one_way(plan.steps, plan.steps.size) and is_in_order(plan, plan.surfaces.size)
+}

@@ -148,7 +148,9 @@ pub fn summary(plan: Plan) -> Text {
 // Why a plan can't be machined, and the step whose line the message begins with.
 pub data Refusal { step: Int, message: Text }
 
-pub fn refusal(plan: Plan) -> Refusal? {
+pub fn refusal(plan: Plan) -> Refusal? { shift_refusal(plan) else order_refusal(plan) }
+
+fn shift_refusal(plan: Plan) -> Refusal? {
   shifts = List.filled_by(plan.steps.size, at => {
     if plan.steps[at].source is :stock { none } else { shift(plan, at).worst_case(plan) }
   })
@@ -174,6 +176,28 @@ pub fn refusal(plan: Plan) -> Refusal? {
     }
 
     return Refusal { step: at, message }
+  }
+
+  none
+}
+
+fn order_refusal(plan: Plan) -> Refusal? {
+  finished = positions(plan, plan.steps.size)
+  var named = List<Surface>()
+  for need in plan.requirements { named += [need.left, need.right] }
+  named.sort()
+  for right in named {
+    left = named.last_where(
+      each => each < right and finished[each].origin == finished[right].origin
+    ) else continue
+    answer = Answer { left: finished[left], right: finished[right] }
+    if answer.worst_case(plan) is some(worst) and worst.high < 0 {
+      at = plan.steps.find_last_where(step => step.surface == left or step.surface == right)
+        else panic("only a step can tie two surfaces")
+      message = "line {plan.steps[at].line}: `{plan.surfaces[right]}` is listed after "
+        + "`{plan.surfaces[left]}`, but ends up left of it on every part"
+      return Refusal { step: at, message }
+    }
   }
 
   none
