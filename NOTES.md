@@ -1,10 +1,6 @@
 # Notes
 
 ## Open questions about the spec
-- **Should the list's order be checked against the sizes?** It isn't. With `surfaces a b c`, a plan
-  can cut b at 10 and c at 5 from a, and pass, and the picture then shows c beyond b. Nor can a plan
-  say that a cut lies on the other side of a rough datum than of the finished one. It could refuse
-  an order that its sizes contradict, and let a cut give its own direction.
 - **Do sizes count, or only tolerances?** The spec speaks of tolerances and allowances. A chain can
   be tight enough and still be aimed at the wrong size, so every cut has a size too, and a
   requirement passes only if the chain's whole range lies within its limits.
@@ -25,7 +21,8 @@
 5. The picture says what the report says, and highlights each chain that could exceed its allowance.
 6. No arrow or label in the picture hides another.
 7. In an accepted plan, a surface's shifts all go the same way, on every part made in tolerance.
-8. A plan is refused for a shift only if it really has that fault, to the micrometer.
+8. A plan is refused for a shift, or for the order of its surfaces, only if it really has that fault,
+   to the micrometer.
 
 ## Other rules
 - A cut lands on the side of its datum that the list of surfaces gives, so that order has to hold

@@ -1,9 +1,12 @@
 // Finds the first reason why a plan can't be machined as it's written.
 import ./chain { Link, runs_back, stack }
-import ./history { History, is_history_of, stays_put }
+import ./history { History, is_history_of, last_placed, stays_put }
 import ./length { Range }
-import ./machining { Part, can_move, has_shift, is_in_tolerance, is_machinable, moves_one_way }
-import ./plan { Direction, Plan, Step }
+import ./machining {
+  Part, are_neighbors, are_reversed, can_move, hangs_from, has_shift, is_in_order, is_in_tolerance,
+  is_machinable, is_needed, moves_one_way,
+}
+import ./plan { Direction, Plan, Step, Surface }
 import ./ruler { Ruler }
 
 // A cut, and a way that it could shift its surface.
@@ -12,14 +15,23 @@ pub data Move { cut: Size, direction: Direction }
 // A cut that may find no metal. `links` add up to its shift, and `earlier` went the other way.
 pub data AirCut { cut: Size, shift: Range, links: List<Link>, earlier: Move? }
 
-pub type Fault = air_cut(AirCut)
+// `right` is listed after `left`, but always ends up left of it. `step` is the last to place
+// either.
+pub data Reversal { left: Surface, right: Surface, step: Size }
+
+pub type Fault = air_cut(AirCut) | reversal(Reversal)
 
 pub fn find(plan: Plan) -> Fault? {
   claim (result is none) == is_machinable(plan)
   claim if result is some(:air_cut(found)) { is_first_air_cut(plan.steps, found) }
+  claim if result is some(:reversal(found)) {
+    moves_one_way(plan.steps, plan.steps.size) and is_first_reversal(plan, found)
+  }
 
   tracked = history.track(plan)
-  :air_cut(try first_air_cut(plan, tracked, Ruler(plan, tracked)))
+  ruler = Ruler(plan, tracked)
+  if first_air_cut(plan, tracked, ruler) is some(found) { return :air_cut(found) }
+  :reversal(try first_reversal(plan, tracked, ruler))
 }
 
 fn first_air_cut(plan: Plan, tracked: History, ruler: Ruler) -> AirCut? {
@@ -81,6 +93,65 @@ fn links_of_shift(plan: Plan, tracked: History, at: Size) -> List<Link> {
   chain.between(plan, tracked, measurement.replaced, measurement.made).links
 }
 
+fn first_reversal(plan: Plan, tracked: History, ruler: Ruler) -> Reversal? {
+  proved require is_history_of(plan, tracked) and ruler.steps == plan.steps
+  claim (result is none) == is_in_order(plan, plan.surfaces.size)
+  claim if result is some(found) { is_first_reversal(plan, found) }
+
+  needed = needed_surfaces(plan)
+
+  // For each surface of the blank, the last needed surface so far that's tied to it.
+  var nearest = Map<Surface, Surface>()
+  for right, version in tracked.finished {
+    invariant is_in_order(plan, right)
+    invariant every base: Surface {
+      if nearest.get(base) is some(left) {
+        left < right
+          and hangs_from(plan, left, base)
+          and every surface in left + 1..right { not hangs_from(plan, surface, base) }
+      } else {
+        every surface in 0..right { not hangs_from(plan, surface, base) }
+      }
+    }
+
+    if not needed.has(right) { continue }
+    proof stays_put(plan.steps, right, plan.steps.size)
+    base = ruler.origin(version)
+    if nearest.get(base) is some(left) and is_always_left(plan, tracked, ruler, right, left) {
+      return Reversal { left, right, step: max(tracked.finished[left].born, version.born) - 1 }
+    }
+
+    nearest[base] = right
+  }
+
+  none
+}
+
+fn needed_surfaces(plan: Plan) -> Set<Surface> {
+  claim every surface: Surface { result.has(surface) == is_needed(plan, surface) }
+
+  var needed = Set<Surface>()
+  for requirement in plan.requirements { needed.extend([requirement.left, requirement.right]) }
+  needed
+}
+
+// Whether `surface` ends up left of `other`, to which it's tied, on every part.
+fn is_always_left(
+  plan: Plan,
+  tracked: History,
+  ruler: Ruler,
+  surface: Surface,
+  other: Surface,
+) -> Bool {
+  proved require is_history_of(plan, tracked) and ruler.steps == plan.steps
+  proved require other < surface < plan.surfaces.size and are_neighbors(plan, other, surface)
+  claim result == are_reversed(plan.steps, other, surface)
+
+  proof stays_put(plan.steps, surface, plan.steps.size)
+  proof stays_put(plan.steps, other, plan.steps.size)
+  ruler.measure(tracked.finished[other], tracked.finished[surface]) is some(gap) and gap.high < 0
+}
+
 // With this cut, and not before it, a surface could move both ways. All that's said of it is true.
 spec fn is_first_air_cut(steps: [Step], found: AirCut) -> Bool {
   has_shift(steps, found.cut)
@@ -126,4 +197,16 @@ spec fn can_shift_by(steps: [Step], at: Int, amount: Int) -> Bool {
 spec fn add_up_to_shift(steps: [Step], links: [Link], at: Int) -> Bool {
   runs_back(steps, links)
     and every part: Part { machining.shift(steps, part, at) == stack(links, part) }
+}
+
+// The two really are reversed, and no neighbors before them are.
+spec fn is_first_reversal(plan: Plan, found: Reversal) -> Bool {
+  steps = plan.steps
+  are_neighbors(plan, found.left, found.right)
+    and are_reversed(steps, found.left, found.right)
+    and is_in_order(plan, found.right)
+    and found.step + 1 == max(
+      last_placed(steps, found.left, steps.size),
+      last_placed(steps, found.right, steps.size),
+    )
 }

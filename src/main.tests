@@ -350,3 +350,17 @@ test "a cut that may find no metal comes before a contradiction in the order" wi
     expect_refused(plan.replace("cut 30", "// cut 30"), out_of_order(5, "c", "b"))
   })
 }
+
+test "a surface is compared with the nearest one that's tied to it, past any others"
+    with scenarios {
+  plan = """
+    surfaces a b loose c d
+    stock b from a 10 ±0.01
+    stock d from a 9 ±0.01
+    cut 10 c from loose 1 ±0.01
+    need a to b 10 ±0.02
+    need loose to c 1 ±0.02
+    need c to d 1 ±0.02
+    """
+  with_tool(() => expect_refused(plan, out_of_order(3, "d", "b")))
+}

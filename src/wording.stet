@@ -1,6 +1,6 @@
 // The words that the report and the picture share, so that the two can't disagree, and the refusals
 // that take their place.
-import ./fault { AirCut, Fault }
+import ./fault { AirCut, Fault, Reversal }
 import ./length { Range, millimeters }
 import ./margin { long_by, short_by, spare }
 import ./plan { Plan, Requirement, Source }
@@ -84,6 +84,7 @@ pub fn summary(analysis: Analysis) -> Text {
 pub fn refusal(plan: Plan, fault: Fault) -> Text {
   match fault {
     :air_cut(found) => air_cut_refusal(plan, found)
+    :reversal(found) => reversal_refusal(plan, found)
   }
 }
 
@@ -98,6 +99,11 @@ fn air_cut_refusal(plan: Plan, found: AirCut) -> Text {
   }
 
   text
+}
+
+fn reversal_refusal(plan: Plan, found: Reversal) -> Text {
+  "line {plan.steps[found.step].line}: `{plan.surfaces[found.right]}` is listed after "
+    + "`{plan.surfaces[found.left]}`, but ends up left of it on every part"
 }
 
 // Returns a list such as "3, 4 and 5".

@@ -57,3 +57,13 @@ sed 's/3333433.334/3333433.333/' forked.plan > crossed.plan
 check crossed.plan 2
 grep -qF 'is -0.001 to 66.667, which adds up from lines 2, 3, 5, 6, ' error
 grep -qF ', 100001, 100002, 100003 and 100004. The cut on line 7 goes right.' error
+
+# The same two chains, with half of their surfaces needed. Each is compared with one on the other chain.
+{
+  grep -v -e ' x from ' -e '^need' -e ' b33334 from ' forked.plan
+  awk 'BEGIN { for (i = 1; i <= 33334; i++) printf "need %s%d to x 1 +-1\n", i % 2 ? "a" : "b", i }'
+  echo 'need a33334 to b33334 0 +-99'
+  echo 'cut last b33334 from a33333 0.999 +-0'
+} > ordered.plan
+check ordered.plan 2
+grep -qF 'line 100004: `b33334` is listed after `a33334`' error
