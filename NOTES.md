@@ -1,16 +1,10 @@
 # Notes
 
 ## Open questions about the spec
-- **Do sizes count, or only tolerances?** The spec speaks of tolerances and allowances. A chain can
-  be tight enough and still be aimed at the wrong size, so every cut has a size too, and a
-  requirement passes only if the chain's whole range lies within its limits.
-- **What ties the uncut surfaces together?** The spec doesn't mention the blank. Nothing is assumed
-  about it: two uncut surfaces are tied only by a `stock` line, which has a tolerance like a cut's.
-- **Can a surface be measured from itself,** as in "polish off 0.01"? The spec says "from another",
-  so that's refused.
-- **Should `draw` refuse to save over any plan?** It protects only the one that it read. It replaces
-  another plan like any other file, and so too a plan that was edited on its way in, as by
-  `sed … PLAN | chains draw - -o PLAN`.
+- **Should a surface be compared with every needed surface before it?** It's compared only with the
+  nearest that's tied to it, so a loose one between two others can hide that they're reversed. With
+  `surfaces a b c d`, cut b at 10 ±0.01, c at 8 ±3 and d at 6 ±0.01 from a, and need all three. That
+  passes, though d is left of b on every part.
 
 ## Rules that must always hold
 1. If a requirement is shown as passing, no part whose cuts are all in tolerance can break it.
@@ -25,10 +19,12 @@
    to the micrometer.
 
 ## Other rules
-- A cut lands on the side of its datum that the list of surfaces gives, so that order has to hold
-  for every version of them. A size can be zero, but not negative.
-- A `stock`, `cut` or `need` whose upper limit is below zero is refused. `0 ±0.01` is fine.
-- A surface that's used before any cut has made it is taken to be a surface of the blank.
+- Sizes count as well as tolerances, so a tight chain that's aimed at the wrong size doesn't pass.
+- A cut lands on the side of its datum that the list of surfaces gives. A rough face that's on the
+  other side gets its own name. A size can be zero, but not negative.
+- A surface can't be measured from itself, as in "polish off 0.01".
+- A surface that's used before any cut has made it is taken to be a surface of the blank. Only
+  `stock` lines tie such surfaces together.
 - Cuts may share an operation's name. They still count as separate cuts, each with its own error.
 - `surfaces` can go on over several lines. A surface has to be listed before it's named elsewhere.
 - `stock` lines come before the first cut. Each has to place a surface that no earlier one names, so
@@ -38,9 +34,10 @@
 - In an uneven tolerance the upper deviation comes first, and each has a sign unless it's zero.
 - A comment is refused if it has a line break other than LF or CR LF in it, such as a lone CR. An
   editor may show the rest as a line of the plan.
-- A plan with no `need` is refused, so that it can't look like one that passes.
+- A plan with no `need` is refused, so that it can't look like one that passes. That comes before
+  any fault in its shifts.
 - If several earlier cuts went the other way from one that's refused, the message gives the first.
   A cut that isn't judged doesn't free its surface to turn back.
 - A plan with a mistake gives only the first mistake and its line, with no report or picture.
 - `draw` refuses to save over the plan that it's reading, or over an exact copy of it, even if the
-  plan comes by standard input.
+  plan comes by standard input. It protects no other plan, nor one that was edited on its way in.

@@ -31,7 +31,8 @@ be written.
     need head to shoulder 10 ±0.1 as head height
 
 Sizes are in millimeters, to whole micrometers. Cuts are done in the order they're written. Names of
-surfaces and operations are one word each.
+surfaces and operations are one word each. `//` always starts a comment, even in a name, so a need
+written `as faces A//B` is shown as "faces A".
 
 Here the head height exceeds its allowance. The shoulder was measured from `head v1`, the head after
 its first cut, and operation 30 cut that away. So the errors of all three cuts add up.
@@ -42,16 +43,51 @@ its first cut, and operation 30 cut that away. So the errors of all three cuts a
 | EXCEEDS | A part could be outside the limits though each cut is in tolerance. |
 | NO CHAIN | Nothing ties the two surfaces together. A cut or a `stock` line is missing. |
 
+## Plans that are refused
+
+A plan that can't be machined as written gets exit code 2, the line of its first fault, and no report
+or picture. These are looked for in order.
+
+1. **A mistake in a line,** such as a `stock`, `cut` or `need` whose upper limit is below zero.
+   `5 -6/-7` is refused, and `0 ±0.01` is fine.
+2. **A cut that may find no metal.** A cut's *shift* is how far it moves its surface to the right. A
+   plan doesn't say on which side the metal is, so a surface may only ever move one way. The first cut
+   at which it could have moved both ways is refused. A shift that only reaches zero is fine. Rough a
+   face to 40.05 ±0.2 and finish it to 40 ±0.01, and you get:
+
+       chains: line 3: op 20 on `b` may find no metal, since a surface can only move one way. Its shift to the right is -0.260 to 0.160, which adds up from lines 2 and 3.
+
+3. **Sizes that contradict the list of surfaces.** Each surface that a `need` names is compared, as
+   finished, with the nearest such surface before it that's tied to it. It's refused if it lies left
+   of that one on every part, at the line of the last step to place either. Surfaces that could
+   coincide are fine.
+
+Some faults aren't caught, so a plan can have them and still pass:
+
+- A surface that only ever moves away from its metal, as when 41 is cut from a blank of 40.
+- A cut that isn't tied to the version that it replaces, such as the first cut of a surface that no
+  earlier line mentions. It has no shift, and isn't judged.
+- The order of surfaces that no `need` names, since they may have been cut off the part. Nor is a
+  surface compared with any but its nearest neighbor.
+
 ## What's proved
 
 These hold for every plan, once it has been read. They're proved against
 [a model of the machining](src/machining.stet), in which each cut lands at its actual size from
 wherever its datum is at that moment.
 
-The model takes two things on trust, and the program checks neither: that every cut finds metal to
-remove, and that the surfaces are listed in their true order. If a roughing cut leaves too little for
-the finishing cut, a real part can be out of tolerance though its requirement passes.
+The model takes it that every cut finds metal, and lands on the side of its datum that the list gives.
+The refusals above check that only in part. With a fault that they don't catch, a real part can be
+out of tolerance though its requirement passes.
 
+- A plan that gets a report or a picture has no surface that could shift both ways, on one part or on
+  two that are made in tolerance. Nor does a needed surface always lie left of its neighbor.
+- A plan is refused for a shift or for its order only if it has that fault, and the fault that's found
+  is the first, with shifts before order.
+- A refused cut's least and most shift are exact, and the steps that are found add up to the shift on
+  every part. An earlier cut is found just when one could have gone the other way. For the order, the
+  step that's found is the last to place either surface. Putting these into words and line numbers is
+  only tested.
 - If a requirement passes, every part whose steps are all in tolerance meets it. If it exceeds, there
   is such a part that doesn't.
 - The worst case is exact: no such part is outside it, and one reaches each end.
@@ -79,10 +115,10 @@ For the picture, the proofs stop at the list of arrows and at a few sizes, befor
 
 ## What's checked at run time
 
-A plan's steps and requirements name listed surfaces, and two different ones. A size isn't negative,
-and its deviations are in order. The parser refuses a plan that breaks these, and the types check
-them again. Arithmetic and indexes that aren't proved safe are checked too, so an overflow would stop
-the program and not give a wrong number. It isn't proved that this never happens.
+A plan's steps and requirements name listed surfaces, and two different ones. Neither a size nor its
+upper limit is negative, and its deviations are in order. The parser refuses a plan that breaks these,
+and the types check them again. Arithmetic and indexes that aren't proved safe are checked too, so an
+overflow would stop the program and not give a wrong number. It isn't proved that this never happens.
 
 ## What's only tested
 
@@ -91,6 +127,8 @@ the worst case. They compare what's printed with [plain algebra](src/model.tests
 
 - **Reading a plan.** A generated plan reads back as it was written, and examples cover the refusals
   and exit codes 2 and 3.
+- **A refusal's message,** word for word, on plans whose versions overlap, touch or pass each other by
+  single micrometers.
 - **The report's text:** printing each verdict by its own requirement, turning numbers into digits,
   each row's words, the count of canceled steps and the summary. The printed rows also have to add up
   to the printed worst case.
@@ -100,4 +138,4 @@ the worst case. They compare what's printed with [plain algebra](src/model.tests
   card. Widths of text are estimated, with extra room for symbols and alphabets that the font may
   lack. The tests don't run a browser.
 - **Saving.** A picture is never left half written, or saved over the plan that it was drawn from.
-- **Size.** A plan of 100,000 cuts takes about a second.
+- **Size.** A plan of 100,000 cuts takes about a second, however long its shifts' chains are.
