@@ -42,7 +42,6 @@ pub fn Tree.meet(self, one: Size, other: Size) -> Size {
   var a = one, b = other
   while a != b {
     decreases a + b
-    invariant a < @parents.size and b < @parents.size
     invariant every node: Int {
       is_shared(@parents, node, a, b) == is_shared(@parents, node, one, other)
     }
@@ -131,12 +130,7 @@ proof fn can_skip(parents: [Size], node: Int, landing: Int, other: Int, beside: 
   claim not is_ancestor(parents, landing, other)
   claim every top: Int {
     is_shared(parents, top, node, other) == is_shared(parents, top, landing, other)
-  } by {
-    in_line(parents, top, landing, node)
-    if is_ancestor(parents, top, other) { in_line(parents, landing, top, other) }
   }
 
-  in_line(parents, landing, beside, other)
-  is_higher(parents, landing, beside)
   is_higher(parents, beside, landing)
 }

@@ -42,7 +42,6 @@ fn first_air_cut(plan: Plan, tracked: History, ruler: Ruler) -> AirCut? {
   // The first cut that could move a surface sets its direction.
   var first_moves: List<Move?> = List.filled(plan.surfaces.size, none)
   for at, step in plan.steps {
-    invariant first_moves.size == plan.surfaces.size
     invariant every surface, first in first_moves {
       if first is some(move) { move.cut < at and is_move_of(plan.steps, move, surface) }
     }

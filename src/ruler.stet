@@ -253,10 +253,8 @@ proof fn cancels_exactly(
   least = unlucky_part(steps, parents, to.born, false)
   reaches(steps, parents, least, meeting, to.born, false)
   reaches(steps, parents, least, meeting, from.born, true)
-  prove is_in_tolerance(steps, least) and distance(steps, least, from, to) == range.low
 
   most = unlucky_part(steps, parents, to.born, true)
   reaches(steps, parents, most, meeting, to.born, true)
   reaches(steps, parents, most, meeting, from.born, false)
-  prove is_in_tolerance(steps, most) and distance(steps, most, from, to) == range.high
 }
