@@ -66,7 +66,7 @@ Some faults aren't caught, so a plan can have them and still pass:
 
 - A surface that only ever moves away from its metal, as when 41 is cut from a blank of 40.
 - A cut that isn't tied to the version that it replaces, such as the first cut of a surface that no
-  earlier line mentions. It has no shift, and isn't judged.
+  earlier step uses. It has no shift, and isn't judged.
 - The order of surfaces that no `need` names, since they may have been cut off the part. Nor is a
   surface compared with any but its nearest neighbor.
 
