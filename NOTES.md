@@ -1,10 +1,9 @@
 # Notes
 
 ## Open questions about the spec
-- **Should a surface be compared with every needed surface before it?** It's compared only with the
-  nearest that's tied to it, so a loose one between two others can hide that they're reversed. With
-  `surfaces a b c d`, cut b at 10 ±0.01, c at 8 ±3 and d at 6 ±0.01 from a, and need all three. That
-  passes, though d is left of b on every part.
+- **Should two old messages mention the new words?** A plan that uses none of them has to get the
+  same answers as before. So an unknown first word is still told "expected part, surfaces, stock, cut
+  or need", without `faces`, and a misshapen cut is only shown `removing` if it has that word.
 
 ## Rules that must always hold
 1. If a requirement is shown as passing, no part whose cuts are all in tolerance can break it.
@@ -17,6 +16,11 @@
 7. In an accepted plan, a surface's shifts all go the same way, on every part made in tolerance.
 8. A plan is refused for a shift, or for the order of its surfaces, only if it really has that fault,
    to the micrometer.
+9. On every part made in tolerance, a removal that's shown as passing is within its limits, and no
+   accepted cut with a shift moves a surface the way it faces.
+10. Found sizes meet every aim that isn't skipped, to the micrometer.
+11. `check` and `draw` say the same of a plan as of what `solve` prints for it, and `solve` changes no
+    byte but the `?` of each size.
 
 ## Other rules
 - Sizes count as well as tolerances, so a tight chain that's aimed at the wrong size doesn't pass.
@@ -29,6 +33,12 @@
 - `surfaces` can go on over several lines. A surface has to be listed before it's named elsewhere.
 - `stock` lines come before the first cut. Each has to place a surface that no earlier one names, so
   the blank can't be given two sizes that disagree.
+- A surface can be given a side only once, even if it's the same side again. `faces` may follow
+  `stock` lines, and cuts that only measure from the surface.
+- Only a cut can have `removing`. A `?` is only special as the size of a `stock` or a `cut`, so a
+  surface or an operation may be named `?`.
+- A found size couldn't be written if it's negative, its upper limit is below zero, or it's beyond 64
+  bits. A plan with no `need` is refused for that before any `?` is.
 - A `need` is about the finished part wherever it's written, and may name its surfaces in either order.
 - A length that isn't a whole number of micrometers is refused, as is one beyond 64 bits.
 - In an uneven tolerance the upper deviation comes first, and each has a sign unless it's zero.
@@ -37,7 +47,8 @@
 - A plan with no `need` is refused, so that it can't look like one that passes. That comes before
   any fault in its shifts.
 - If several earlier cuts went the other way from one that's refused, the message gives the first.
-  A cut that isn't judged doesn't free its surface to turn back.
+  A cut that isn't judged doesn't free its surface to turn back. If the surface has a side, the
+  message ends with its `faces` line.
 - A plan with a mistake gives only the first mistake and its line, with no report or picture.
 - `draw` refuses to save over the plan that it's reading, or over an exact copy of it, even if the
   plan comes by standard input. It protects no other plan, nor one that was edited on its way in.
