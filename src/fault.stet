@@ -3,10 +3,10 @@ import ./chain { Link, runs_back, stack }
 import ./history { History, is_history_of, last_placed, stays_put }
 import ./length { Range }
 import ./machining {
-  Part, are_neighbors, are_reversed, can_move, hangs_from, has_shift, is_in_order, is_in_tolerance,
-  is_machinable, is_needed, moves_one_way,
+  Part, are_neighbors, are_reversed, can_add_metal, can_move, finds_metal, hangs_from, has_shift,
+  is_in_order, is_in_tolerance, is_machinable, is_needed,
 }
-import ./plan { Direction, Plan, Step, Surface }
+import ./plan { Direction, Facing, Plan, Step, Surface }
 import ./ruler { Ruler }
 
 // A cut, and a way that it could shift its surface.
@@ -23,9 +23,9 @@ pub type Fault = air_cut(AirCut) | reversal(Reversal)
 
 pub fn find(plan: Plan) -> Fault? {
   claim (result is none) == is_machinable(plan)
-  claim if result is some(:air_cut(found)) { is_first_air_cut(plan.steps, found) }
+  claim if result is some(:air_cut(found)) { is_first_air_cut(plan, found) }
   claim if result is some(:reversal(found)) {
-    moves_one_way(plan.steps, plan.steps.size) and is_first_reversal(plan, found)
+    finds_metal(plan, plan.steps.size) and is_first_reversal(plan, found)
   }
 
   tracked = history.track(plan)
@@ -36,8 +36,8 @@ pub fn find(plan: Plan) -> Fault? {
 
 fn first_air_cut(plan: Plan, tracked: History, ruler: Ruler) -> AirCut? {
   proved require is_history_of(plan, tracked) and ruler.steps == plan.steps
-  claim (result is none) == moves_one_way(plan.steps, plan.steps.size)
-  claim if result is some(found) { is_first_air_cut(plan.steps, found) }
+  claim (result is none) == finds_metal(plan, plan.steps.size)
+  claim if result is some(found) { is_first_air_cut(plan, found) }
 
   // The first cut that could move a surface sets its direction.
   var first_moves: List<Move?> = List.filled(plan.surfaces.size, none)
@@ -48,13 +48,14 @@ fn first_air_cut(plan: Plan, tracked: History, ruler: Ruler) -> AirCut? {
 
     invariant every cut in 0..at {
       keeps_to(plan.steps, cut, first_moves[plan.steps[cut].surface])
+        and not can_add_metal(plan, cut)
     }
 
     shift = shift_of(plan, tracked, ruler, at) else continue
     earlier = first_moves[step.surface]
     goes_left = shift.low < 0 or earlier?.direction is some(:left)
     goes_right = shift.high > 0 or earlier?.direction is some(:right)
-    if goes_left and goes_right {
+    if (goes_left and goes_right) or goes_outward(shift, plan.facings.get(step.surface)) {
       return AirCut { cut: at, shift, links: links_of_shift(plan, tracked, at), earlier }
     }
 
@@ -67,6 +68,15 @@ fn first_air_cut(plan: Plan, tracked: History, ruler: Ruler) -> AirCut? {
   }
 
   none
+}
+
+// Whether any of the shift is the way that the surface faces.
+fn goes_outward(shift: Range, facing: Facing?) -> Bool {
+  match facing?.direction {
+    some(:left) => shift.low < 0
+    some(:right) => shift.high > 0
+    none => false
+  }
 }
 
 // Returns none for stock, and for a cut whose two versions aren't tied together.
@@ -151,11 +161,13 @@ fn is_always_left(
   ruler.measure(tracked.finished[other], tracked.finished[surface]) is some(gap) and gap.high < 0
 }
 
-// With this cut, and not before it, a surface could move both ways. All that's said of it is true.
-spec fn is_first_air_cut(steps: [Step], found: AirCut) -> Bool {
+// With this cut, and not before it, a surface could move both ways or the way that it faces. All
+// that's said of it is true.
+spec fn is_first_air_cut(plan: Plan, found: AirCut) -> Bool {
+  steps = plan.steps
   has_shift(steps, found.cut)
-    and moves_one_way(steps, found.cut)
-    and not moves_one_way(steps, found.cut + 1)
+    and finds_metal(plan, found.cut)
+    and not finds_metal(plan, found.cut + 1)
     and is_exact_shift(steps, found.cut, found.shift)
     and add_up_to_shift(steps, found.links, found.cut)
     and match found.earlier {

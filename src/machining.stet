@@ -85,6 +85,17 @@ pub spec fn moves_one_way(steps: [Step], time: Int) -> Bool {
   }
 }
 
+// Whether step `at` could shift its surface the way that it faces, where there's no metal.
+pub spec fn can_add_metal(plan: Plan, at: Int) -> Bool {
+  step = plan.steps.get(at) else return false
+  plan.facings.get(step.surface) is some(facing) and can_move(plan.steps, at, facing.direction)
+}
+
+// None of the first `time` steps is a cut that may find no metal.
+pub spec fn finds_metal(plan: Plan, time: Int) -> Bool {
+  moves_one_way(plan.steps, time) and every at in 0..time { not can_add_metal(plan, at) }
+}
+
 // A surface that no requirement names may have been cut off the part.
 pub spec fn is_needed(plan: Plan, surface: Int) -> Bool {
   any requirement in plan.requirements {
@@ -125,5 +136,5 @@ pub spec fn is_in_order(plan: Plan, count: Int) -> Bool {
 }
 
 pub spec fn is_machinable(plan: Plan) -> Bool {
-  moves_one_way(plan.steps, plan.steps.size) and is_in_order(plan, plan.surfaces.size)
+  finds_metal(plan, plan.steps.size) and is_in_order(plan, plan.surfaces.size)
 }

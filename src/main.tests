@@ -236,6 +236,8 @@ test "a plan is refused just where plain algebra finds its first fault" (
   with_tool(() => {
     expect_the_models_refusals(tangle.plan())
     expect_the_models_refusals(sketch.plan())
+    expect_the_models_refusals(samples.Tangle { ..tangle, sides: [none; 5] }.plan())
+    expect_the_models_refusals(samples.Sketch { ..sketch, sides: [none; 5] }.plan())
   })
 }
 
@@ -277,6 +279,34 @@ test "a mistake in reading a line comes before a cut that may find no metal" wit
   with_tool(() => {
     expect complaint("cut 10 b from a 40 ±1\ncut 20 b from a 40 ±1\ncut 30 c from a 5 -6/-7")
       == "line 4: the size's upper limit is below zero"
+  })
+}
+
+test "a cut that could move its surface the way it faces is refused" with scenarios {
+  plan = """
+    surfaces a b
+    faces right b
+    stock b from a 30 ±0.5
+    cut 10 b from a 32 ±0.01
+    need a to b 32 ±0.02
+    """
+  with_tool(
+    () => expect_refused(
+      plan,
+      no_metal(4, "op 10 on `b`", "1.490 to 2.510", "3 and 4")
+        + " The surface faces right, as line 2 says.",
+    )
+  )
+}
+
+test "a surface with a side may stay where it is, and its untied cut isn't judged" with scenarios {
+  with_tool(() => {
+    start = "faces left a\nstock b from a 30 ±0.5\n"
+    expect complaint(start + "cut 10 a from b 29.5 ±0") == ""
+    expect complaint(start + "cut 10 a from c 99 ±0") == ""
+    expect complaint(start + "cut 10 a from b 29.501 ±0")
+      == no_metal(4, "op 10 on `a`", "-0.001 to 0.999", "3 and 4")
+        + " The surface faces left, as line 2 says."
   })
 }
 

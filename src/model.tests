@@ -159,20 +159,32 @@ fn shift_refusal(plan: Plan) -> Refusal? {
   for at, step in plan.steps {
     worst = shifts[at] else continue
     cuts = indexes[..=at].filter(cut => plan.steps[cut].surface == step.surface)
-    left = cuts.first_where(cut => shifts[cut] is some(moved) and moved.low < 0) else continue
-    right = cuts.first_where(cut => shifts[cut] is some(moved) and moved.high > 0) else continue
+    left = cuts.first_where(cut => shifts[cut] is some(moved) and moved.low < 0)
+    right = cuts.first_where(cut => shifts[cut] is some(moved) and moved.high > 0)
+    facing = plan.facings.get(step.surface)
+    is_refused = match facing?.direction {
+      some(:left) => left == at
+      some(:right) => right == at
+      none => left is not none and right is not none
+    }
+
+    if not is_refused { continue }
 
     lines = shift(plan, at).steps().sorted().map(each => "{plan.steps[each].line}")
     var message = "line {step.line}: {step_name(plan, at)} on `{plan.surfaces[step.surface]}` "
     message.add("may find no metal, since a surface can only move one way. ")
     message.add("Its shift to the right is {range(worst)}, which adds up from lines ")
     message.add("{lines[..lines.size - 1].join(", ")} and {lines[lines.size - 1]}.")
-    if left < at {
-      message.add(" The cut on line {plan.steps[left].line} goes left.")
+    if left is some(cut) and cut < at {
+      message.add(" The cut on line {plan.steps[cut].line} goes left.")
     }
 
-    if right < at {
-      message.add(" The cut on line {plan.steps[right].line} goes right.")
+    if right is some(cut) and cut < at {
+      message.add(" The cut on line {plan.steps[cut].line} goes right.")
+    }
+
+    if facing is some(side) {
+      message.add(" The surface faces {side.direction.name}, as line {side.line} says.")
     }
 
     return Refusal { step: at, message }

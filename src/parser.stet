@@ -1,6 +1,6 @@
 // Reads a plan's text. README.md describes the format.
 import ./length
-import ./plan { Plan, Requirement, Source, Step, Surface }
+import ./plan { Direction, Facing, Plan, Requirement, Source, Step, Surface }
 
 // `line` is none if the mistake is in the plan as a whole.
 pub data Error { line: Int?, message: Text }
@@ -11,6 +11,7 @@ data Mistake { message: Text }
 table Keyword | form: Str {
   part        | "part TITLE"
   surfaces    | "surfaces NAME NAME ..."
+  faces       | "faces left|right NAME ..."
   stock       | "stock SURFACE from DATUM SIZE TOLERANCE"
   cut         | "cut OPERATION SURFACE from DATUM SIZE TOLERANCE"
   need        | "need SURFACE to SURFACE SIZE TOLERANCE [as NAME]"
@@ -21,9 +22,11 @@ type Draft {
   line: Int = 0,  // the number of the one that's being read
   title: Text? = none,
   surfaces: Map<Text, Surface> = Map(),
+  facings: Map<Surface, Facing> = Map(),
   steps: List<Step> = [],
   requirements: List<Requirement> = [],
   used_surfaces: Set<Surface> = Set(),  // those that a step has placed or measured from
+  cut_surfaces: Set<Surface> = Set(),
 }
 
 pub fn parse(text: Str) -> Plan {
@@ -48,6 +51,7 @@ pub fn parse(text: Str) -> Plan {
   Plan {
     title: draft.title else "Untitled part",
     surfaces: draft.surfaces.keys(),
+    facings: draft.facings,
     steps: draft.steps,
     requirements: draft.requirements,
   }
@@ -77,6 +81,9 @@ fn Draft.read_line(edit self, line: Str) {
   match (keyword, words[1..]) {
     (:part, [_, ..]) => @set_title(words[1..].join(" "))
     (:surfaces, [_, ..]) => for name in words[1..] { @add_surface(name) }
+    (:faces, [side, _, ..]) if Direction.from_name(side) is some(direction) => {
+      for name in words[2..] { @add_facing(name, direction) }
+    }
     (:stock, [surface, "from", datum, size, tolerance]) => {
       @add_step(:stock, surface, datum, length.parse_dimension(size, tolerance))
     }
@@ -113,6 +120,19 @@ fn Draft.find_surface(self, name: Str) -> Surface {
     else fail Mistake { message: "`{name}` isn't among the surfaces listed above" }
 }
 
+fn Draft.add_facing(edit self, name: Str, direction: Direction) {
+  surface = @find_surface(name)
+  if @facings.get(surface) is some(earlier) {
+    fail Mistake { message: "`{name}` was already given a side, on line {earlier.line}" }
+  }
+
+  if @cut_surfaces.has(surface) {
+    fail Mistake { message: "the side that `{name}` faces has to come before its first cut" }
+  }
+
+  @facings[surface] = Facing { direction, line: @line }
+}
+
 fn Draft.add_step(
   edit self,
   take source: Source,
@@ -126,7 +146,7 @@ fn Draft.add_step(
     fail Mistake { message: "`{surface_name}` can't be measured from itself" }
   }
 
-  if source is :stock { @check_stock(surface, surface_name) }
+  if source is :stock { @check_stock(surface, surface_name) } else { @cut_surfaces.add(surface) }
 
   @used_surfaces.add(surface)
   @used_surfaces.add(datum)

@@ -93,6 +93,23 @@ test "stock can't move a surface that's in use" {
     .contains("is in an earlier stock line")
 }
 
+test "a side is given once, and before its surface's first cut" {
+  expect complaint("faces left a\nfaces {each("left", "right")} b a")
+    == "`a` was already given a side, on line 2"
+  expect complaint("faces left a a") == "`a` was already given a side, on line 2"
+  expect complaint("cut 10 a from b 1 ±1\nfaces left a")
+    == "the side that `a` faces has to come before its first cut"
+  expect complaint("faces left d") == "`d` isn't among the surfaces listed above"
+  expect complaint(each("faces", "faces left", "faces up a", "faces a left"))
+    == "expected `faces left|right NAME ...`"
+}
+
+test "a side may follow stock, and cuts that only measure from its surface" {
+  plan = parse(sample + "\nfaces right tip head")
+  facing = Facing { direction: :right, line: 9 }
+  expect plan.facings == Map.of_pairs([(2, facing), (0, facing)])
+}
+
 test "a plan that asks for nothing is refused" {
   expect parse(each("", "surfaces a b\ncut 10 a from b 1 ±1")) fails Error { line: none, .. }
 }

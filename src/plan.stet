@@ -6,6 +6,9 @@ pub type Surface = Size
 
 pub type Direction = left | right
 
+// The way that a surface looks, away from its metal, and the line that says so.
+pub data Facing { direction: Direction, line: Int }
+
 // A step places a surface. The blank's supplier does that for stock, and the machinist for a cut.
 pub type Source = stock | cut(operation: Text)
 
@@ -22,6 +25,7 @@ pub data Requirement { name: Text, left: Surface, right: Surface, dimension: Dim
 pub data Plan {
   title: Text,
   surfaces: List<Text>,
+  facings: Map<Surface, Facing> = Map(),
   steps: List<Step>,
   requirements: List<Requirement>,
 }

@@ -1,7 +1,7 @@
 // Builds plans for generated tests. There are few surfaces, so that they're often cut again.
 import ./length { Dimension }
 import ./model
-import ./plan { Plan, Requirement, Step }
+import ./plan { Direction, Facing, Plan, Requirement, Step }
 
 pub type Place = Int where 0 <= it <= 4
 pub type Deviation = Int where -20 <= it <= 20
@@ -64,7 +64,13 @@ data Cut { span: Span, is_stock: Bool, offset: Deviation, name: Padding }
 data Need { span: Span, below: Slack, above: Slack, name: Padding? }
 
 // A plan with all that a planner can write: stock, uneven tolerances, and names of any length.
-pub data Sketch { title: Padding, surfaces: [Padding; 5], cuts: List<Cut>, needs: [Need; 3] }
+pub data Sketch {
+  title: Padding,
+  surfaces: [Padding; 5],
+  sides: [Direction?; 5],
+  cuts: List<Cut>,
+  needs: [Need; 3],
+}
 
 fn Padding.after(self, start: Str) -> Text { start + @letter.text.repeat(@size) }
 
@@ -94,6 +100,18 @@ fn Sketch.unaimed_plan(self) -> Plan {
     plan.steps[at].dimension.nominal += cut.offset
   }
 
+  with_sides(plan, @sides)
+}
+
+// Each side gets a line of its own, before the steps.
+fn with_sides(take plan: Plan, sides: [Direction?]) -> Plan {
+  for surface, side in sides {
+    direction = side else continue
+    plan.facings[surface] = Facing { direction, line: 3 + plan.facings.size }
+  }
+
+  count = plan.facings.size
+  for edit step in plan.steps { step.line += count }
   plan
 }
 
@@ -128,7 +146,7 @@ data CloseCut { from: Place, to: Place, size: Tiny, is_loose: Bool, is_stock: Bo
   where from != to
 
 // A plan that's likely to have faults.
-pub data Tangle { cuts: [CloseCut; 14], needs: [Span; 2] }
+pub data Tangle { sides: [Direction?; 5], cuts: [CloseCut; 14], needs: [Span; 2] }
 
 pub fn Tangle.plan(self) -> Plan {
   var plan =
@@ -143,7 +161,7 @@ pub fn Tangle.plan(self) -> Plan {
     if cut.is_stock and can_be_stock(plan, at) { plan.steps[at].source = :stock }
   }
 
-  plan
+  with_sides(plan, @sides)
 }
 
 pub fn without_step(take plan: Plan, at: Int) -> Plan {
@@ -156,6 +174,10 @@ pub fn without_step(take plan: Plan, at: Int) -> Plan {
 pub fn text_of(plan: Plan) -> Text {
   names = plan.surfaces
   var lines: List<Text> = ["part {plan.title}", "surfaces {names.join(" ")}"]
+  for surface, facing in plan.facings {
+    lines.push("faces {facing.direction.name} {names[surface]}")
+  }
+
   for step in plan.steps {
     start: Text = if step.source is :cut(operation) { "cut {operation}" } else { "stock" }
     lines.push(

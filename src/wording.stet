@@ -98,6 +98,10 @@ fn air_cut_refusal(plan: Plan, found: AirCut) -> Text {
     text.add(" The cut on line {plan.steps[move.cut].line} goes {move.direction.name}.")
   }
 
+  if plan.facings.get(step.surface) is some(facing) {
+    text.add(" The surface faces {facing.direction.name}, as line {facing.line} says.")
+  }
+
   text
 }
 
