@@ -6,6 +6,9 @@ pub type Microns = i128
 // Every length from `low` to `high`, including both.
 pub data Range { low: Microns, high: Microns }
 
+// What a requirement allows. With no `high`, nothing is too long.
+pub data Limits { low: Microns, high: Microns? }
+
 // A size as a drawing gives it. The deviations are signed, so 12 +0.02/-0.01 has a `lower` of -10.
 // Some length of zero or more is always within its limits.
 pub data Dimension { nominal: Int, upper: Int, lower: Int }
@@ -36,6 +39,12 @@ pub fn Dimension.range(self) -> Range {
   claim result.low == @nominal + @lower and result.high == @nominal + @upper
 
   Range { low: i128(@nominal) + @lower, high: i128(@nominal) + @upper }
+}
+
+pub fn Dimension.limits(self) -> Limits { Limits { low: @range().low, high: @range().high } }
+
+pub fn Limits.cover(self, range: Range) -> Bool {
+  @low <= range.low and not (@high is some(high) and range.high > high)
 }
 
 // Reads a size and its tolerance, such as "12.5" and "±0.05".
@@ -86,6 +95,11 @@ fn signed_millimeters(length: Microns) -> Text {
 }
 
 pub fn Range.text(self) -> Text { "{millimeters(@low)} to {millimeters(@high)}" }
+
+pub fn Limits.text(self) -> Text {
+  high = @high else return "{millimeters(@low)} or more"
+  Range { low: @low, high }.text()
+}
 
 pub fn Dimension.tolerance_text(self) -> Text {
   if i128(@upper) + @lower == 0 { return "±{millimeters(@upper)}" }

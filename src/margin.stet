@@ -1,26 +1,30 @@
 // Measures how far a worst case is from its limits, which is what a planner acts on.
 import ./chain { Link, extreme, runs_back, stack }
-import ./length { Microns, Range }
+import ./length { Limits, Microns, Range }
 import ./machining { Part, allows, is_in_tolerance, is_in_tolerance_except, measured }
 import ./plan { Plan, Step }
 import ./verdict { Finding, has_its_chain, is_right }
 
 // Returns the most that the worst case could grow at both ends and still be within the limits.
-pub fn spare(worst: Range, limits: Range) -> Microns {
-  claim limits.low <= worst.low - result and worst.high + result <= limits.high
-  claim limits.low == worst.low - result or worst.high + result == limits.high
+pub fn spare(worst: Range, limits: Limits) -> Microns {
+  claim limits.low <= worst.low - result
+  claim if limits.high is some(high) { worst.high + result <= high }
+  claim limits.low == worst.low - result
+    or (limits.high is some(high) and worst.high + result == high)
 
-  min(worst.low - limits.low, limits.high - worst.high)
+  below = worst.low - limits.low
+  if limits.high is some(high) { min(below, high - worst.high) } else { below }
 }
 
 // Returns none if nothing in the worst case is too short.
-pub fn short_by(worst: Range, limits: Range) -> Microns? {
+pub fn short_by(worst: Range, limits: Limits) -> Microns? {
   if worst.low < limits.low { limits.low - worst.low } else { none }
 }
 
 // Returns none if nothing in the worst case is too long.
-pub fn long_by(worst: Range, limits: Range) -> Microns? {
-  if worst.high > limits.high { worst.high - limits.high } else { none }
+pub fn long_by(worst: Range, limits: Limits) -> Microns? {
+  high = try limits.high
+  if worst.high > high { worst.high - high } else { none }
 }
 
 // The amount short is that of the shortest part that can be made in tolerance.
@@ -29,7 +33,7 @@ pub proof fn short_is_exact(plan: Plan, finding: Finding, worst: Range) {
 
   spec need = finding.requirement
   spec least = need.dimension.nominal + need.dimension.lower
-  spec amount = short_by(worst, need.dimension.range())
+  spec amount = short_by(worst, need.dimension.limits())
   claim every part: Part {
     if is_in_tolerance(plan.steps, part) { least - measured(plan, part, need) <= (amount else 0) }
   }
@@ -43,7 +47,7 @@ pub proof fn long_is_exact(plan: Plan, finding: Finding, worst: Range) {
 
   spec need = finding.requirement
   spec most = need.dimension.nominal + need.dimension.upper
-  spec amount = long_by(worst, need.dimension.range())
+  spec amount = long_by(worst, need.dimension.limits())
   claim every part: Part {
     if is_in_tolerance(plan.steps, part) { measured(plan, part, need) - most <= (amount else 0) }
   }
@@ -63,7 +67,7 @@ pub proof fn spare_is_safe_to_use(
   require finding.verdict == :passes(worst)
 
   spec need = finding.requirement
-  spec amount = spare(worst, need.dimension.range())
+  spec amount = spare(worst, need.dimension.limits())
   claim amount >= 0
   claim if is_in_tolerance_except(plan.steps, part, loosened, amount) {
     allows(need.dimension, measured(plan, part, need))
@@ -88,4 +92,12 @@ proof fn error_counts_once(steps: [Step], links: [Link], part: Part, loosened: I
   if links.size > 0 {
     error_counts_once(steps, links[..links.size - 1], part, loosened, extra)
   }
+}
+
+test "with no upper limit, only the lower one counts" {
+  limits = Limits { low: 300, high: none }
+  worst = Range { low: 400, high: 9_000 }
+  expect limits.text() == "0.300 or more"
+  expect limits.cover(worst) and spare(worst, limits) == 100 and long_by(worst, limits) is none
+  expect not limits.cover(Range { low: 299, high: 400 })
 }

@@ -1,7 +1,7 @@
 // Draws the notes beside a figure: a key for the plan, and a gauge for each requirement.
 import markup
 import ./diagram
-import ./length { Microns, Range }
+import ./length { Limits, Microns, Range }
 import ./shapes { text_width }
 import ./verdict { Analysis, Finding }
 import ./wording
@@ -41,7 +41,7 @@ pub fn key() -> Panel {
 pub fn for_finding(analysis: Analysis, finding: Finding) -> Panel {
   var panel = Panel {}
   tone = diagram.tone_of(finding.verdict).name
-  limits = finding.requirement.dimension.range()
+  limits = finding.requirement.dimension.limits()
   panel.add_line("plain", "allowed     {limits.text()}")
   if finding.verdict.worst_case() is some(worst) {
     panel.add_gauge(tone, limits, worst)
@@ -60,20 +60,30 @@ fn Panel.add_line(edit self, class: Str, text: Str) {
 }
 
 // Draws the limits above the worst case, on one scale, so that any excess sticks out.
-fn Panel.add_gauge(edit self, tone: Str, limits: Range, worst: Range) {
-  whole = Range { low: min(limits.low, worst.low), high: max(limits.high, worst.high) }
-  allowed = Bar.of(limits, whole)
+fn Panel.add_gauge(edit self, tone: Str, limits: Limits, worst: Range) {
+  shown = shown_range(limits, worst)
+  whole = Range { low: min(shown.low, worst.low), high: max(shown.high, worst.high) }
+  allowed = Bar.of(shown, whole)
   reached = Bar.of(worst, whole)
   top = @height + 3
   bottom = @height + gauge_height - 5
   @svg.add("<g class='quiet'>{allowed.draw(top)}</g>")
   @svg.add("<g class='{tone}'>{reached.draw(bottom - bar_height - 2)}</g>")
-  for x in [allowed.left, allowed.right] {
+  var marks: List<Int> = [allowed.left]
+  if limits.high is not none { marks.push(allowed.right) }
+  for x in marks {
     @svg.add("<line class='limit' x1='{x}' y1='{top}' x2='{x}' y2='{bottom + 2}'/>\n")
   }
 
   @width = max(@width, gauge_width + least_bar_width)
   @height += gauge_height
+}
+
+// With no upper limit, what's allowed runs on past all else, by a quarter of that.
+fn shown_range(limits: Limits, worst: Range) -> Range {
+  if limits.high is some(high) { return Range { low: limits.low, high } }
+  rest = Range { low: min(limits.low, worst.low), high: max(limits.low, worst.high) }
+  Range { low: limits.low, high: rest.high + rest.width() / 4 + 1 }
 }
 
 data Bar { left: Int, right: Int }
@@ -104,4 +114,11 @@ test "a bar is to scale, and never vanishes" {
   point = Range { low: 2700, high: 2700 }
   expect Bar.of(point, whole) == Bar { left: 0, right: 2 }
   expect Bar.of(point, point) == Bar { left: 140, right: 142 }
+}
+
+test "with no upper limit, the allowed bar outruns the worst case" {
+  limits = Limits { low: 300, high: none }
+  expect shown_range(limits, Range { low: 400, high: 700 }) == Range { low: 300, high: 801 }
+  expect shown_range(limits, Range { low: 100, high: 200 }) == Range { low: 300, high: 351 }
+  expect shown_range(limits, Range { low: 300, high: 300 }) == Range { low: 300, high: 301 }
 }

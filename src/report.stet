@@ -21,7 +21,7 @@ fn section(analysis: Analysis, finding: Finding) -> Text {
   if wording.cancellation(analysis, finding) is some(note) { text.add("  {note}\n") }
 
   if finding.verdict.worst_case() is some(worst) { text.add("  worst case  {worst.text()}\n") }
-  text.add("  allowed     {finding.requirement.dimension.range().text()}\n")
+  text.add("  allowed     {finding.requirement.dimension.limits().text()}\n")
   text.add("  {wording.explanation(analysis, finding)}\n")
   text
 }

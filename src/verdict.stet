@@ -50,8 +50,7 @@ fn judge(plan: Plan, tracked: History, requirement: Requirement) -> Finding {
   proof chain.worst_case_is_reached(plan.steps, traced.links, false)
   proof chain.worst_case_is_reached(plan.steps, traced.links, true)
 
-  limits = requirement.dimension.range()
-  fits = limits.low <= worst.low and worst.high <= limits.high
+  fits = requirement.dimension.limits().cover(worst)
   Finding {
     requirement,
     chain: traced,

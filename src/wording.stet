@@ -1,7 +1,7 @@
 // The words that the report and the picture share, so that the two can't disagree, and the refusals
 // that take their place.
 import ./fault { AirCut, Fault, Reversal }
-import ./length { Range, millimeters }
+import ./length { Limits, Range, millimeters }
 import ./margin { long_by, short_by, spare }
 import ./plan { Plan, Requirement, Source }
 import ./verdict { Analysis, Finding, Verdict }
@@ -30,7 +30,7 @@ pub fn requirement_title(plan: Plan, requirement: Requirement) -> Text {
 
 // Says in a sentence why the requirement got its verdict.
 pub fn explanation(analysis: Analysis, finding: Finding) -> Text {
-  spec allowed = finding.requirement.dimension.range()
+  spec allowed = finding.requirement.dimension.limits()
   claim if finding.verdict is :passes(worst) {
     result == "It has {millimeters(spare(worst, allowed))} to spare."
   }
@@ -45,7 +45,7 @@ pub fn explanation(analysis: Analysis, finding: Finding) -> Text {
     }
   }
 
-  limits = finding.requirement.dimension.range()
+  limits = finding.requirement.dimension.limits()
   match finding.verdict {
     :passes(worst) => "It has {millimeters(spare(worst, limits))} to spare."
     :exceeds(worst) => "It could be {excess(worst, limits)}."
@@ -57,7 +57,7 @@ pub fn explanation(analysis: Analysis, finding: Finding) -> Text {
   }
 }
 
-fn excess(worst: Range, limits: Range) -> Text {
+fn excess(worst: Range, limits: Limits) -> Text {
   var ways = List<Text>()
   if short_by(worst, limits) is some(short) { ways.push("{millimeters(short)} short") }
   if long_by(worst, limits) is some(long) { ways.push("{millimeters(long)} long") }
