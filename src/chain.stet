@@ -1,36 +1,43 @@
 // Finds the chain of steps between two versions of surfaces, and adds up its worst case.
-import ./history { History, Version, distance, is_history_of, is_real, origin_of, stays_put }
+import ./history {
+  History, Version, distance, is_end, is_history_of, is_real, origin_of, stays_put,
+}
 import ./length { Range }
-import ./machining { Part, are_tied, is_in_tolerance, measured, origin, size_of }
-import ./plan { Plan, Requirement, Step }
+import ./machining { Part, are_tied, is_in_tolerance, measured, origin_at, size_of }
+import ./plan { Plan, Requirement, Step, is_about }
 
 pub type Side = left | right
 
 // A step behind one side of a requirement. It `adds` if a larger size lengthens the requirement.
 pub data Link { step: Size, side: Side, adds: Bool }
 
-// The links run back in time from the finished part. The origins are where the two sides' trails
-// end, which is where they meet or else on two surfaces of the blank that nothing ties together.
-pub data Chain { links: List<Link>, left_origin: Version, right_origin: Version }
+// The links run back in time from the two ends. The origins are where the two sides' trails
+// stop, which is where they meet or else on two surfaces of the blank that nothing ties together.
+pub data Chain {
+  links: List<Link>,
+  left_end: Version,
+  right_end: Version,
+  left_origin: Version,
+  right_origin: Version,
+}
 
 pub fn trace(plan: Plan, tracked: History, requirement: Requirement) -> Chain {
-  proved require is_history_of(plan, tracked) and requirement.right < plan.surfaces.size
+  proved require is_history_of(plan, tracked) and is_about(plan, requirement)
   claim terminates
   claim result.is_connected() == are_tied(plan, requirement)
   claim runs_back(plan.steps, result.links)
-  claim has_trails(tracked, requirement, result)
+  claim joins_the_ends(plan, requirement, result) and has_trails(tracked, result)
   claim if not result.is_connected() { ends_on_the_blank(plan, requirement, result) }
 
-  // On any part at all, the finished dimension is the sum of the chain's steps and nothing else.
+  // On any part at all, what's measured is the sum of the chain's steps and nothing else.
   claim if result.is_connected() {
     every part: Part {
       measured(plan, part, requirement) == stack(result.links, part)
     }
   }
 
-  proof stays_put(plan.steps, requirement.left, plan.steps.size)
-  proof stays_put(plan.steps, requirement.right, plan.steps.size)
-  between(plan, tracked, tracked.finished[requirement.left], tracked.finished[requirement.right])
+  (left, right) = history.ends(plan, tracked, requirement)
+  between(plan, tracked, left, right)
 }
 
 // Finds the chain between any two versions, with `from` as its left side.
@@ -39,8 +46,7 @@ pub fn between(plan: Plan, tracked: History, from: Version, to: Version) -> Chai
   proved require is_real(plan.steps, from) and is_real(plan.steps, to)
   claim terminates
   claim runs_back(plan.steps, result.links)
-  claim is_trail(tracked, on_side(result.links, :left), from, result.left_origin)
-  claim is_trail(tracked, on_side(result.links, :right), to, result.right_origin)
+  claim result.left_end == from and result.right_end == to and has_trails(tracked, result)
   claim result.is_connected() == (origin_of(plan.steps, from) == origin_of(plan.steps, to))
   claim if result.is_connected() {
     every part: Part {
@@ -81,7 +87,7 @@ pub fn between(plan: Plan, tracked: History, from: Version, to: Version) -> Chai
     }
   }
 
-  Chain { links, left_origin: left, right_origin: right }
+  Chain { links, left_end: from, right_end: to, left_origin: left, right_origin: right }
 }
 
 pub fn Link.sign(self) -> Str {
@@ -151,23 +157,15 @@ pub spec fn runs_back(steps: [Step], links: [Link]) -> Bool {
 
 pub spec fn on_side(links: [Link], side: Side) -> [Link] { links.filter(link => link.side == side) }
 
-// Each side's links lead back from its finished surface to its origin.
-pub spec fn has_trails(tracked: History, requirement: Requirement, chain: Chain) -> Bool {
-  requirement.right < tracked.finished.size
-    and tracked.finished[requirement.left].surface == requirement.left
-    and tracked.finished[requirement.right].surface == requirement.right
-    and is_trail(
-      tracked,
-      on_side(chain.links, :left),
-      tracked.finished[requirement.left],
-      chain.left_origin,
-    )
-    and is_trail(
-      tracked,
-      on_side(chain.links, :right),
-      tracked.finished[requirement.right],
-      chain.right_origin,
-    )
+pub spec fn joins_the_ends(plan: Plan, requirement: Requirement, chain: Chain) -> Bool {
+  is_end(plan, requirement, :left, chain.left_end)
+    and is_end(plan, requirement, :right, chain.right_end)
+}
+
+// Each side's links lead back from its end to its origin.
+pub spec fn has_trails(tracked: History, chain: Chain) -> Bool {
+  is_trail(tracked, on_side(chain.links, :left), chain.left_end, chain.left_origin)
+    and is_trail(tracked, on_side(chain.links, :right), chain.right_end, chain.right_origin)
 }
 
 // The first link made `start`, each other one made the datum of the one before, and the last was
@@ -188,8 +186,8 @@ pub spec fn reached(tracked: History, trail: [Link], start: Version, count: Int)
 
 // The origins are the uncut surfaces that the two sides are measured from in the end.
 pub spec fn ends_on_the_blank(plan: Plan, requirement: Requirement, chain: Chain) -> Bool {
-  chain.left_origin.surface == origin(plan.steps, requirement.left, plan.steps.size)
-    and chain.right_origin.surface == origin(plan.steps, requirement.right, plan.steps.size)
+  chain.left_origin.surface == origin_at(plan, requirement, :left)
+    and chain.right_origin.surface == origin_at(plan, requirement, :right)
     and chain.left_origin.number == 0
     and chain.right_origin.number == 0
 }

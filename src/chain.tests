@@ -4,7 +4,7 @@ import ./parser
 fn traced(lines: Str) -> Text {
   plan = parser.parse("surfaces a b c d\n{lines}")
   tracked = history.track(plan)
-  chain = trace(plan, tracked, plan.requirements[0])
+  chain = trace(plan, tracked, plan.requirements()[0])
   if not chain.is_connected() {
     return "{chain.left_origin.name(plan)} isn't tied to {chain.right_origin.name(plan)}"
   }

@@ -59,13 +59,13 @@ fn plan_card(analysis: Analysis) -> Card {
 }
 
 fn finding_card(analysis: Analysis, finding: Finding) -> Card {
-  proved require chain.has_trails(analysis.history, finding.requirement, finding.chain)
+  proved require chain.has_trails(analysis.history, finding.chain)
   claim result.badge == wording.verdict_label(finding.verdict)
   claim result.tone == diagram.tone_of(finding.verdict)
 
   Card {
     badge: wording.verdict_label(finding.verdict),
-    heading: wording.requirement_title(analysis.plan, finding.requirement),
+    heading: wording.title(analysis.plan, finding),
     tone: diagram.tone_of(finding.verdict),
     arrows: diagram.chain_arrows(analysis, finding),
     panel: panel.for_finding(analysis, finding),

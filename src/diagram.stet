@@ -74,11 +74,10 @@ pub fn plan_arrows(analysis: Analysis) -> List<Arrow> {
 
 // Returns the requirement's own arrow, and below it the chain from its left end to its right.
 pub fn chain_arrows(analysis: Analysis, finding: Finding) -> List<Arrow> {
-  proved require has_trails(analysis.history, finding.requirement, finding.chain)
+  proved require has_trails(analysis.history, finding.chain)
   claim result.size == 1 + leg_count(finding.chain)
   claim result[0].kind is :requirement and result[0].row == 0
-  claim result[0].from == analysis.history.finished[finding.requirement.left]
-  claim result[0].to == analysis.history.finished[finding.requirement.right]
+  claim result[0].from == finding.chain.left_end and result[0].to == finding.chain.right_end
 
   // The legs lead from one end of the requirement to the other, in the verdict's color.
   claim stop(analysis.history, finding, 0) == result[0].from
@@ -95,9 +94,8 @@ pub fn chain_arrows(analysis: Analysis, finding: Finding) -> List<Arrow> {
     }
   }
 
-  requirement = finding.requirement
   var legs = chain_legs(analysis, finding)
-  var stops: List<Surface> = [requirement.left]
+  var stops: List<Surface> = [finding.chain.left_end.surface]
   for at, leg in legs {
     invariant every i, surface in stops { surface == stop(analysis.history, finding, i).surface }
 
@@ -126,19 +124,26 @@ pub fn chain_arrows(analysis: Analysis, finding: Finding) -> List<Arrow> {
     }
   }
 
-  legs.insert(0, Arrow {
-    kind: :requirement,
-    from: analysis.history.finished[requirement.left],
-    to: analysis.history.finished[requirement.right],
-    caption: "need",
-    size: requirement.dimension.text(),
-  })
-
+  legs.insert(0, requirement_arrow(finding))
   legs
 }
 
+fn requirement_arrow(finding: Finding) -> Arrow {
+  (caption, size) = match finding.requirement {
+    :need(need) => ("need", need.dimension.text())
+  }
+
+  Arrow {
+    kind: :requirement,
+    from: finding.chain.left_end,
+    to: finding.chain.right_end,
+    caption,
+    size,
+  }
+}
+
 fn chain_legs(analysis: Analysis, finding: Finding) -> List<Arrow> {
-  proved require has_trails(analysis.history, finding.requirement, finding.chain)
+  proved require has_trails(analysis.history, finding.chain)
   claim result.size == leg_count(finding.chain)
   claim every at, leg in result { is_leg(analysis.history, finding, leg, at) }
 
@@ -203,11 +208,9 @@ spec fn leg_count(chain: Chain) -> Int {
 spec fn stop(tracked: History, finding: Finding, count: Int) -> Version {
   chain = finding.chain
   if count <= on_side(chain.links, :left).size {
-    start = tracked.finished.get(finding.requirement.left) else chain.left_origin
-    reached(tracked, on_side(chain.links, :left), start, count)
+    reached(tracked, on_side(chain.links, :left), chain.left_end, count)
   } else {
-    end = tracked.finished.get(finding.requirement.right) else chain.right_origin
-    reached(tracked, on_side(chain.links, :right), end, leg_count(chain) - count)
+    reached(tracked, on_side(chain.links, :right), chain.right_end, leg_count(chain) - count)
   }
 }
 

@@ -140,7 +140,7 @@ fn needed_surfaces(plan: Plan) -> Set<Surface> {
   claim every surface: Surface { result.has(surface) == is_needed(plan, surface) }
 
   var needed = Set<Surface>()
-  for requirement in plan.requirements { needed.extend([requirement.left, requirement.right]) }
+  for need in plan.needs { needed.extend([need.left, need.right]) }
   needed
 }
 

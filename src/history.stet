@@ -1,6 +1,6 @@
 // Tracks the versions of each surface. A cut destroys one version and makes the next.
-import ./machining { Part, origin, position }
-import ./plan { Plan, Step, Surface }
+import ./machining { Part, end_of, measured, origin, origin_at, position }
+import ./plan { Direction, Plan, Requirement, Step, Surface, is_about }
 
 // `number` counts the cuts that the surface has had, so the blank's is 0. `born` is how many steps
 // were done when this version appeared, so step `born - 1` made it, or none did if that's 0.
@@ -33,6 +33,26 @@ pub fn track(plan: Plan) -> History {
   History { measurements, finished: current }
 }
 
+// Returns the versions at a requirement's left end and at its right end.
+pub fn ends(plan: Plan, tracked: History, requirement: Requirement) -> (Version, Version) {
+  proved require is_history_of(plan, tracked) and is_about(plan, requirement)
+  claim is_end(plan, requirement, :left, result.0) and is_end(plan, requirement, :right, result.1)
+  claim is_real(plan.steps, result.0) and is_real(plan.steps, result.1)
+  claim origin_of(plan.steps, result.0) == origin_at(plan, requirement, :left)
+  claim origin_of(plan.steps, result.1) == origin_at(plan, requirement, :right)
+  claim every part: Part {
+    measured(plan, part, requirement) == distance(plan.steps, part, result.0, result.1)
+  }
+
+  spec left = end_of(plan, requirement, :left)
+  spec right = end_of(plan, requirement, :right)
+  proof stays_put(plan.steps, left.surface, left.time)
+  proof stays_put(plan.steps, right.surface, right.time)
+  match requirement {
+    :need(need) => (tracked.finished[need.left], tracked.finished[need.right])
+  }
+}
+
 // Returns a name such as "tip v2".
 pub fn Version.name(self, plan: Plan) -> Text { "{plan.surfaces[@surface]} v{@number}" }
 
@@ -60,6 +80,16 @@ pub spec fn is_current(steps: [Step], version: Version, surface: Int, time: Int)
   version.surface == surface
     and version.born == last_placed(steps, surface, time)
     and version.number == times_cut(steps, surface, time)
+}
+
+pub spec fn is_end(
+  plan: Plan,
+  requirement: Requirement,
+  side: Direction,
+  version: Version,
+) -> Bool {
+  end = end_of(plan, requirement, side)
+  is_current(plan.steps, version, end.surface, end.time)
 }
 
 // How many steps were done when `surface` was last placed, looking back from `time`.

@@ -126,6 +126,8 @@ fn after_earlier_cuts(take analysis: Analysis, counts: [u32]) -> Analysis {
   }
 
   for edit finding in analysis.findings {
+    renumber(edit finding.chain.left_end, counts)
+    renumber(edit finding.chain.right_end, counts)
     renumber(edit finding.chain.left_origin, counts)
     renumber(edit finding.chain.right_origin, counts)
   }

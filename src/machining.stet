@@ -36,10 +36,31 @@ pub spec fn position(steps: [Step], part: Part, surface: Int, time: Int) -> Int 
   if step.surface > step.datum { datum + size } else { datum - size }
 }
 
-// What an inspector measures on the finished part.
+// What an inspector measures for a requirement.
 pub spec fn measured(plan: Plan, part: Part, requirement: Requirement) -> Int {
-  position(plan.steps, part, requirement.right, plan.steps.size)
-    - position(plan.steps, part, requirement.left, plan.steps.size)
+  match requirement {
+    :need(need) => position(plan.steps, part, need.right, plan.steps.size)
+      - position(plan.steps, part, need.left, plan.steps.size)
+  }
+}
+
+pub spec fn is_met_by(requirement: Requirement, size: Int) -> Bool {
+  match requirement {
+    :need(need) => allows(need.dimension, size)
+  }
+}
+
+// A surface as it is once `time` steps are done.
+pub spec data End { surface: Int, time: Int }
+
+// What's at the left or the right end of a requirement.
+pub spec fn end_of(plan: Plan, requirement: Requirement, side: Direction) -> End {
+  match requirement {
+    :need(need) => End {
+      surface: if side is :left { need.left } else { need.right },
+      time: plan.steps.size,
+    }
+  }
 }
 
 // The surface of the blank that `surface` is measured from in the end, once `time` steps are done.
@@ -49,9 +70,13 @@ pub spec fn origin(steps: [Step], surface: Int, time: Int) -> Int {
   origin(steps, if step.surface == surface { step.datum } else { surface }, time - 1)
 }
 
+pub spec fn origin_at(plan: Plan, requirement: Requirement, side: Direction) -> Int {
+  end = end_of(plan, requirement, side)
+  origin(plan.steps, end.surface, end.time)
+}
+
 pub spec fn are_tied(plan: Plan, requirement: Requirement) -> Bool {
-  origin(plan.steps, requirement.left, plan.steps.size)
-    == origin(plan.steps, requirement.right, plan.steps.size)
+  origin_at(plan, requirement, :left) == origin_at(plan, requirement, :right)
 }
 
 // How far step `at` moves its surface to the right.
@@ -96,11 +121,9 @@ pub spec fn finds_metal(plan: Plan, time: Int) -> Bool {
   moves_one_way(plan.steps, time) and every at in 0..time { not can_add_metal(plan, at) }
 }
 
-// A surface that no requirement names may have been cut off the part.
+// A surface that no need names may have been cut off the part.
 pub spec fn is_needed(plan: Plan, surface: Int) -> Bool {
-  any requirement in plan.requirements {
-    requirement.left == surface or requirement.right == surface
-  }
+  any need in plan.needs { need.left == surface or need.right == surface }
 }
 
 // Whether `surface` is needed, and is tied to the blank's surface `base` once it's finished.

@@ -36,7 +36,7 @@ test "either command exits with 0 just when the model passes every requirement" 
   sketch: samples.Sketch,
 ) with scenarios {
   plan = sketch.machinable_plan()
-  all_pass = plan.requirements.all(need => model.verdict(plan, need) == "PASS")
+  all_pass = model.requirements(plan).all(each => model.verdict(plan, each) == "PASS")
   with_tool(
     () => for command in ["check -", "draw -"] {
       expect run_command(command, input: samples.text_of(plan)).exit_code

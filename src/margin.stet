@@ -1,8 +1,8 @@
 // Measures how far a worst case is from its limits, which is what a planner acts on.
 import ./chain { Link, extreme, runs_back, stack }
 import ./length { Limits, Microns, Range }
-import ./machining { Part, allows, is_in_tolerance, is_in_tolerance_except, measured }
-import ./plan { Plan, Step }
+import ./machining { Part, is_in_tolerance, is_in_tolerance_except, is_met_by, measured }
+import ./plan { Plan, Requirement, Step }
 import ./verdict { Finding, has_its_chain, is_right }
 
 // Returns the most that the worst case could grow at both ends and still be within the limits.
@@ -27,32 +27,52 @@ pub fn long_by(worst: Range, limits: Limits) -> Microns? {
   if worst.high > high { worst.high - high } else { none }
 }
 
+spec fn least_allowed(requirement: Requirement) -> Int {
+  match requirement {
+    :need(need) => need.dimension.nominal + need.dimension.lower
+  }
+}
+
+spec fn most_allowed(requirement: Requirement) -> Int? {
+  match requirement {
+    :need(need) => need.dimension.nominal + need.dimension.upper
+  }
+}
+
 // The amount short is that of the shortest part that can be made in tolerance.
 pub proof fn short_is_exact(plan: Plan, finding: Finding, worst: Range) {
   require is_right(plan, finding) and finding.verdict == :exceeds(worst)
 
-  spec need = finding.requirement
-  spec least = need.dimension.nominal + need.dimension.lower
-  spec amount = short_by(worst, need.dimension.limits())
+  spec requirement = finding.requirement
+  spec least = least_allowed(requirement)
+  spec amount = short_by(worst, requirement.limits())
   claim every part: Part {
-    if is_in_tolerance(plan.steps, part) { least - measured(plan, part, need) <= (amount else 0) }
+    if is_in_tolerance(plan.steps, part) {
+      least - measured(plan, part, requirement) <= (amount else 0)
+    }
   }
 
-  claim if amount is some(short) { short > 0 and verdict.can_measure(plan, need, least - short) }
+  claim if amount is some(short) {
+    short > 0 and verdict.can_measure(plan, requirement, least - short)
+  }
 }
 
 // The amount long is that of the longest part that can be made in tolerance.
 pub proof fn long_is_exact(plan: Plan, finding: Finding, worst: Range) {
   require is_right(plan, finding) and finding.verdict == :exceeds(worst)
 
-  spec need = finding.requirement
-  spec most = need.dimension.nominal + need.dimension.upper
-  spec amount = long_by(worst, need.dimension.limits())
+  spec requirement = finding.requirement
+  spec most = most_allowed(requirement)
+  spec amount = long_by(worst, requirement.limits())
   claim every part: Part {
-    if is_in_tolerance(plan.steps, part) { measured(plan, part, need) - most <= (amount else 0) }
+    if is_in_tolerance(plan.steps, part) and most is some(limit) {
+      measured(plan, part, requirement) - limit <= (amount else 0)
+    }
   }
 
-  claim if amount is some(long) { long > 0 and verdict.can_measure(plan, need, most + long) }
+  claim if amount is some(long) {
+    long > 0 and most is some(limit) and verdict.can_measure(plan, requirement, limit + long)
+  }
 }
 
 // A planner who loosens any one step by the amount to spare, each way, never scraps a part by it.
@@ -66,11 +86,11 @@ pub proof fn spare_is_safe_to_use(
   require is_right(plan, finding) and has_its_chain(plan, finding)
   require finding.verdict == :passes(worst)
 
-  spec need = finding.requirement
-  spec amount = spare(worst, need.dimension.limits())
+  spec requirement = finding.requirement
+  spec amount = spare(worst, requirement.limits())
   claim amount >= 0
   claim if is_in_tolerance_except(plan.steps, part, loosened, amount) {
-    allows(need.dimension, measured(plan, part, need))
+    is_met_by(requirement, measured(plan, part, requirement))
   }
 
   chain.worst_case_is_reached(plan.steps, finding.chain.links, false)

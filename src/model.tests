@@ -1,6 +1,6 @@
 // Works out a requirement by plain algebra, for the tests to compare with. It knows nothing of
 // versions or trails. It keeps each surface's position as a sum of unknowns, and subtracts.
-import ./length { Dimension, Range }
+import ./length { Dimension, Limits, Range }
 import ./plan { Plan, Requirement, Surface }
 
 // A surface of the blank, plus each step's size times its factor, which is -1, 0 or 1.
@@ -24,9 +24,15 @@ pub fn positions(plan: Plan, time: Int) -> List<Position> {
   places
 }
 
+pub fn requirements(plan: Plan) -> List<Requirement> {
+  plan.needs.map(need => Requirement.need(need))
+}
+
 pub fn solve(plan: Plan, requirement: Requirement) -> Answer {
   finished = positions(plan, plan.steps.size)
-  Answer { left: finished[requirement.left], right: finished[requirement.right] }
+  match requirement {
+    :need(need) => Answer { left: finished[need.left], right: finished[need.right] }
+  }
 }
 
 // Where a step's surface lies just after it, less where it lay just before.
@@ -63,15 +69,24 @@ pub fn Answer.worst_case(self, plan: Plan) -> Range? {
   total
 }
 
-pub fn limits(requirement: Requirement) -> Range {
-  size = requirement.dimension
-  Range { low: i128(size.nominal) + size.lower, high: i128(size.nominal) + size.upper }
+pub fn limits(requirement: Requirement) -> Limits {
+  match requirement {
+    :need(need) => {
+      size = need.dimension
+      Limits { low: i128(size.nominal) + size.lower, high: i128(size.nominal) + size.upper }
+    }
+  }
+}
+
+// How far a worst case passes each limit, which is negative if it doesn't.
+fn overshoots(requirement: Requirement, worst: Range) -> (i128, i128?) {
+  (limits(requirement).low - worst.low, limits(requirement).high.map(high => worst.high - high))
 }
 
 pub fn verdict(plan: Plan, requirement: Requirement) -> Str {
   worst = solve(plan, requirement).worst_case(plan) else return "NO CHAIN"
-  allowed = limits(requirement)
-  if allowed.low <= worst.low and worst.high <= allowed.high { "PASS" } else { "EXCEEDS" }
+  (short, long) = overshoots(requirement, worst)
+  if short <= 0 and (long else 0) <= 0 { "PASS" } else { "EXCEEDS" }
 }
 
 // Writes a length by moving its decimal point.
@@ -93,6 +108,11 @@ pub fn size(dimension: Dimension) -> Text {
 }
 
 pub fn range(lengths: Range) -> Text { "{millimeters(lengths.low)} to {millimeters(lengths.high)}" }
+
+pub fn allowed(requirement: Requirement) -> Text {
+  Limits { low, high } = limits(requirement)
+  if high is some(most) { range(Range { low, high: most }) } else { "{millimeters(low)} or more" }
+}
 
 // How many cuts a surface has had once `time` steps are done.
 pub fn cut_count(plan: Plan, surface: Surface, time: Int) -> Int {
@@ -117,8 +137,12 @@ pub fn Answer.cancellation(self) -> Text? {
 }
 
 pub fn title(plan: Plan, requirement: Requirement) -> Text {
-  ends = [requirement.left, requirement.right].map(end => plan.surfaces[end]).join(" to ")
-  if requirement.name == "" { ends } else { "{requirement.name} ({ends})" }
+  match requirement {
+    :need(need) => {
+      ends = [need.left, need.right].map(end => plan.surfaces[end]).join(" to ")
+      if need.name == "" { ends } else { "{need.name} ({ends})" }
+    }
+  }
 }
 
 pub fn explanation(plan: Plan, requirement: Requirement) -> Text {
@@ -128,18 +152,18 @@ pub fn explanation(plan: Plan, requirement: Requirement) -> Text {
     return "Nothing ties {ends[0]} to {ends[1]}."
   }
 
-  short = limits(requirement).low - worst.low
-  long = worst.high - limits(requirement).high
-  match (short > 0, long > 0) {
-    (true, true) => "It could be {millimeters(short)} short or {millimeters(long)} long."
-    (true, false) => "It could be {millimeters(short)} short."
-    (false, true) => "It could be {millimeters(long)} long."
-    (false, false) => "It has {millimeters(-max(short, long))} to spare."
+  (short, long) = overshoots(requirement, worst)
+  match long {
+    some(over) if over > 0 and short > 0 =>
+      "It could be {millimeters(short)} short or {millimeters(over)} long."
+    some(over) if over > 0 => "It could be {millimeters(over)} long."
+    _ if short > 0 => "It could be {millimeters(short)} short."
+    else => "It has {millimeters(-max(short, long else short))} to spare."
   }
 }
 
 pub fn summary(plan: Plan) -> Text {
-  verdicts = plan.requirements.map(requirement => verdict(plan, requirement))
+  verdicts = requirements(plan).map(requirement => verdict(plan, requirement))
   counts = ["PASS", "EXCEEDS", "NO CHAIN"].map(word => verdicts.count(each => each == word))
   total = verdicts.size.with_noun("requirement", "requirements")
   "{total}: {counts[0]} passing, {counts[1]} exceeding, {counts[2]} with no chain."
@@ -196,7 +220,7 @@ fn shift_refusal(plan: Plan) -> Refusal? {
 fn order_refusal(plan: Plan) -> Refusal? {
   finished = positions(plan, plan.steps.size)
   var named = List<Surface>()
-  for need in plan.requirements { named += [need.left, need.right] }
+  for need in plan.needs { named += [need.left, need.right] }
   named.sort()
   for right in named {
     left = named.last_where(

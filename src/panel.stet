@@ -41,7 +41,7 @@ pub fn key() -> Panel {
 pub fn for_finding(analysis: Analysis, finding: Finding) -> Panel {
   var panel = Panel {}
   tone = diagram.tone_of(finding.verdict).name
-  limits = finding.requirement.dimension.limits()
+  limits = finding.requirement.limits()
   panel.add_line("plain", "allowed     {limits.text()}")
   if finding.verdict.worst_case() is some(worst) {
     panel.add_gauge(tone, limits, worst)

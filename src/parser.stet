@@ -1,6 +1,6 @@
 // Reads a plan's text. README.md describes the format.
 import ./length
-import ./plan { Direction, Facing, Plan, Requirement, Source, Step, Surface }
+import ./plan { Direction, Facing, Plan, Need, Source, Step, Surface }
 
 // `line` is none if the mistake is in the plan as a whole.
 pub data Error { line: Int?, message: Text }
@@ -24,7 +24,7 @@ type Draft {
   surfaces: Map<Text, Surface> = Map(),
   facings: Map<Surface, Facing> = Map(),
   steps: List<Step> = [],
-  requirements: List<Requirement> = [],
+  needs: List<Need> = [],
   used_surfaces: Set<Surface> = Set(),  // those that a step has placed or measured from
   cut_surfaces: Set<Surface> = Set(),
 }
@@ -44,7 +44,7 @@ pub fn parse(text: Str) -> Plan {
   }
 
   // A plan with nothing to check would otherwise look like one that passes.
-  if draft.requirements.is_empty() {
+  if draft.needs.is_empty() {
     fail Error { line: none, message: "the plan has no `need` line, so there's nothing to check" }
   }
 
@@ -53,7 +53,7 @@ pub fn parse(text: Str) -> Plan {
     surfaces: draft.surfaces.keys(),
     facings: draft.facings,
     steps: draft.steps,
-    requirements: draft.requirements,
+    needs: draft.needs,
   }
 }
 
@@ -91,11 +91,11 @@ fn Draft.read_line(edit self, line: Str) {
       @add_step(:cut(operation), surface, datum, length.parse_dimension(size, tolerance))
     }
     (:need, [one, "to", other, size, tolerance]) => {
-      @add_requirement("", one, other, length.parse_dimension(size, tolerance))
+      @add_need("", one, other, length.parse_dimension(size, tolerance))
     }
     // Without the `as`, the unit in "±5 um" would be read as a name, and 5 mm would be allowed.
     (:need, [one, "to", other, size, tolerance, "as", _, ..]) => {
-      @add_requirement(words[7..].join(" "), one, other, length.parse_dimension(size, tolerance))
+      @add_need(words[7..].join(" "), one, other, length.parse_dimension(size, tolerance))
     }
     else => fail Mistake { message: "expected `{keyword.form}`" }
   }
@@ -166,12 +166,12 @@ fn Draft.check_stock(self, surface: Surface, name: Str) {
   }
 }
 
-fn Draft.add_requirement(edit self, name: Str, one: Str, other: Str, dimension: length.Dimension) {
+fn Draft.add_need(edit self, name: Str, one: Str, other: Str, dimension: length.Dimension) {
   a = @find_surface(one)
   b = @find_surface(other)
   if a == b {
     fail Mistake { message: "a dimension needs two different surfaces" }
   }
 
-  @requirements.push(Requirement { name, left: min(a, b), right: max(a, b), dimension })
+  @needs.push(Need { name, left: min(a, b), right: max(a, b), dimension })
 }

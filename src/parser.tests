@@ -32,8 +32,8 @@ test "every kind of line is read" {
         dimension: Dimension { nominal: 30_000, upper: 20, lower: -10 },
       },
     ],
-    requirements: [
-      Requirement {
+    needs: [
+      Need {
         name: "shank length",
         left: 1,
         right: 2,

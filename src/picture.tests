@@ -1,6 +1,6 @@
 // Reads the picture as a planner would, by position and color, and compares it with the model.
 import ./chart
-import ./length { Range }
+import ./length { Limits, Range }
 import ./model
 import ./parser
 import ./plan { Plan, Requirement, Surface }
@@ -102,9 +102,9 @@ fn expected_step(plan: Plan, at: Int, caption: Str, color: Color) -> Arrow {
   Arrow { label: "{caption} {model.size(step.dimension)}", color, left, right }
 }
 
-fn expected_chain(plan: Plan, need: Requirement) -> List<Arrow> {
-  answer = model.solve(plan, need)
-  color = verdict_color(model.verdict(plan, need))
+fn expected_chain(plan: Plan, requirement: Requirement) -> List<Arrow> {
+  answer = model.solve(plan, requirement)
+  color = verdict_color(model.verdict(plan, requirement))
   var arrows = answer.steps().map(at => expected_step(plan, at, answer.caption(plan, at), color))
   origins = [answer.left.origin, answer.right.origin].sorted()
   if origins[0] != origins[1] {
@@ -113,14 +113,19 @@ fn expected_chain(plan: Plan, need: Requirement) -> List<Arrow> {
     arrows.insert(answer.left.factors.count(factor => factor != 0), gap)
   }
 
-  arrows.insert(0, Arrow {
-    label: "need {model.size(need.dimension)}",
-    color: :dark,
-    left: expected_end(plan, need.left, plan.steps.size, true),
-    right: expected_end(plan, need.right, plan.steps.size, true),
-  })
-
+  arrows.insert(0, expected_requirement(plan, requirement))
   arrows
+}
+
+fn expected_requirement(plan: Plan, requirement: Requirement) -> Arrow {
+  match requirement {
+    :need(need) => Arrow {
+      label: "need {model.size(need.dimension)}",
+      color: :dark,
+      left: expected_end(plan, need.left, plan.steps.size, true),
+      right: expected_end(plan, need.right, plan.steps.size, true),
+    }
+  }
 }
 
 fn picture_of(plan: Plan) -> Element { svg.parse(chart.draw(verdict.analyze(plan))) }
@@ -146,8 +151,9 @@ test "the plan's card has every step, and just those of exceeding chains are red
   names = card.figure.all("text").sorted_by(name => name.area().left)
   expect names.map(name => name.text) == plan.surfaces
 
-  exceeding = plan.requirements.filter(need => model.verdict(plan, need) == "EXCEEDS")
-  red_steps = exceeding.flat_map(need => model.solve(plan, need).steps())
+  exceeding =
+    model.requirements(plan).filter(requirement => model.verdict(plan, requirement) == "EXCEEDS")
+  red_steps = exceeding.flat_map(requirement => model.solve(plan, requirement).steps())
   expect read_arrows(card) == List.filled_by(plan.steps.size, at => {
     expected_step(plan, at, model.step_name(plan, at), if red_steps.has(at) { :red } else { :dark })
   })
@@ -162,22 +168,22 @@ test "the plan's card has every step, and just those of exceeding chains are red
 test "a requirement's card has its verdict, its chain and its notes" (sketch: Sketch) {
   plan = sketch.plan()
   cards = picture_of(plan).cards()
-  for at, need in plan.requirements {
+  for at, requirement in model.requirements(plan) {
     card = cards[1 + at]
-    word = model.verdict(plan, need)
-    expect card.header.all("text").map(line => line.text) == [word, model.title(plan, need)]
+    word = model.verdict(plan, requirement)
+    expect card.header.all("text").map(line => line.text) == [word, model.title(plan, requirement)]
     expect color_of(card.header.only("rect", "solid")) == verdict_color(word)
-    expect read_arrows(card) == expected_chain(plan, need)
+    expect read_arrows(card) == expected_chain(plan, requirement)
     expect_joined(card.figure.all("g")[1..])
 
-    answer = model.solve(plan, need)
-    var notes: List<(Text, Color)> = [("allowed     {model.range(model.limits(need))}", :dark)]
+    answer = model.solve(plan, requirement)
+    var notes: List<(Text, Color)> = [("allowed     {model.allowed(requirement)}", :dark)]
     if answer.worst_case(plan) is some(worst) {
       notes.push(("worst case  {model.range(worst)}", verdict_color(word)))
-      expect_gauge(card.notes, model.limits(need), worst, verdict_color(word))
+      expect_gauge(card.notes, model.limits(requirement), worst, verdict_color(word))
     }
 
-    notes.push((model.explanation(plan, need), verdict_color(word)))
+    notes.push((model.explanation(plan, requirement), verdict_color(word)))
     if answer.cancellation() is some(note) { notes.push((note, :dark)) }
     expect card.notes.all("text").map(line => (line.text, color_of(line))) == notes
   }
@@ -198,7 +204,8 @@ fn expect_joined(arrows: [Element]) {
 }
 
 // Both bars are on one scale, rounded down to a pixel. One that would be thinner is 2 pixels wide.
-fn expect_gauge(notes: Element, allowed: Range, worst: Range, color: Color) {
+fn expect_gauge(notes: Element, limits: Limits, worst: Range, color: Color) {
+  allowed = Range { low: limits.low, high: limits.high else panic("a need has two limits") }
   bars = notes.all("g").map(bar => bar.only("rect"))
   expect bars.map(bar => color_of(bar)) == [:dark, color]
   expect notes.all("line").map(line => line.area().left)

@@ -1,5 +1,5 @@
 // A process plan, as the planner wrote it.
-import ./length { Dimension }
+import ./length { Dimension, Limits }
 
 // A surface's place in the plan's list, which runs from left to right along the axis.
 pub type Surface = Size
@@ -18,8 +18,10 @@ pub data Step { line: Int, source: Source, surface: Surface, datum: Surface, dim
   where surface != datum
 
 // A dimension that the finished part has to have. Its name may be empty.
-pub data Requirement { name: Text, left: Surface, right: Surface, dimension: Dimension }
-  where left < right
+pub data Need { name: Text, left: Surface, right: Surface, dimension: Dimension } where left < right
+
+// What's traced and judged: a distance between two versions of surfaces, and its limits.
+pub type Requirement = | need(Need)
 
 // The steps are in the order that they're done.
 pub data Plan {
@@ -27,7 +29,26 @@ pub data Plan {
   surfaces: List<Text>,
   facings: Map<Surface, Facing> = Map(),
   steps: List<Step>,
-  requirements: List<Requirement>,
+  needs: List<Need>,
 }
   where (every step in steps { step.surface < surfaces.size and step.datum < surfaces.size })
-    and every requirement in requirements { requirement.right < surfaces.size }
+    and every need in needs { need.right < surfaces.size }
+
+pub fn Plan.requirements(self) -> List<Requirement> {
+  claim every requirement in result { is_about(self, requirement) }
+
+  @needs.map(need => Requirement.need(need))
+}
+
+pub fn Requirement.limits(self) -> Limits {
+  match self {
+    :need(need) => need.dimension.limits()
+  }
+}
+
+// The requirement names nothing that the plan lacks.
+pub spec fn is_about(plan: Plan, requirement: Requirement) -> Bool {
+  match requirement {
+    :need(need) => need.right < plan.surfaces.size
+  }
+}

@@ -13,7 +13,7 @@ pub fn write(analysis: Analysis) -> Text {
 }
 
 fn section(analysis: Analysis, finding: Finding) -> Text {
-  title = wording.requirement_title(analysis.plan, finding.requirement)
+  title = wording.title(analysis.plan, finding)
   var text = "{wording.verdict_label(finding.verdict)}: {title}\n"
 
   rows = finding.chain.path().map(link => link_row(analysis, link))
@@ -21,7 +21,7 @@ fn section(analysis: Analysis, finding: Finding) -> Text {
   if wording.cancellation(analysis, finding) is some(note) { text.add("  {note}\n") }
 
   if finding.verdict.worst_case() is some(worst) { text.add("  worst case  {worst.text()}\n") }
-  text.add("  allowed     {finding.requirement.dimension.limits().text()}\n")
+  text.add("  allowed     {finding.requirement.limits().text()}\n")
   text.add("  {wording.explanation(analysis, finding)}\n")
   text
 }

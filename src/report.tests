@@ -67,14 +67,15 @@ fn expected_section(plan: Plan, requirement: Requirement) -> List<Text> {
 
   if answer.cancellation() is some(note) { lines.push(note) }
   if answer.worst_case(plan) is some(worst) { lines.push("worst case {model.range(worst)}") }
-  lines.push("allowed {model.range(model.limits(requirement))}")
+  lines.push("allowed {model.allowed(requirement)}")
   lines.push(model.explanation(plan, requirement))
   lines
 }
 
 test "every word of a report is what plain algebra gives" (sketch: Sketch) {
   plan = sketch.plan()
-  expect sections(plan) == plan.requirements.map(requirement => expected_section(plan, requirement))
+  expect sections(plan)
+    == model.requirements(plan).map(requirement => expected_section(plan, requirement))
 
   report = report_on(plan)
   expect report.starts_with("{plan.title}\n") and report.ends_with("\n{model.summary(plan)}\n")
@@ -111,7 +112,9 @@ fn amount_before(next: Str, lines: [Text]) -> Int? {
   microns(words[(try words.find(next)) - 1])
 }
 
-fn passes(plan: Plan, at: Int) -> Bool { model.verdict(plan, plan.requirements[at]) == "PASS" }
+fn passes(plan: Plan, at: Int) -> Bool {
+  model.verdict(plan, model.requirements(plan)[at]) == "PASS"
+}
 
 fn with_looser_step(take plan: Plan, step: Int, amount: Int) -> Plan {
   plan.steps[step].dimension.upper += amount
@@ -124,7 +127,7 @@ test "any step of a chain can be loosened by the amount to spare, and no more" (
   for at, lines in sections(plan) {
     if not passes(plan, at) { continue }
     spare = amount_before("to", lines) else panic("a chain that passes has an amount to spare")
-    for step in model.solve(plan, plan.requirements[at]).steps() {
+    for step in model.solve(plan, model.requirements(plan)[at]).steps() {
       expect passes(with_looser_step(plan, step, spare), at)
       expect not passes(with_looser_step(plan, step, spare + 1), at)
     }
@@ -132,8 +135,8 @@ test "any step of a chain can be loosened by the amount to spare, and no more" (
 }
 
 fn with_wider_limits(take plan: Plan, at: Int, below: Int, above: Int) -> Plan {
-  plan.requirements[at].dimension.upper += above
-  plan.requirements[at].dimension.lower -= below
+  plan.needs[at].dimension.upper += above
+  plan.needs[at].dimension.lower -= below
   plan
 }
 

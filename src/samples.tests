@@ -1,7 +1,7 @@
 // Builds plans for generated tests. There are few surfaces, so that they're often cut again.
 import ./length { Dimension }
 import ./model
-import ./plan { Direction, Facing, Plan, Requirement, Step }
+import ./plan { Direction, Facing, Plan, Need, Step }
 
 pub type Place = Int where 0 <= it <= 4
 pub type Deviation = Int where -20 <= it <= 20
@@ -17,7 +17,7 @@ fn Span.dimension(self, scale: Int) -> Dimension {
   }
 }
 
-pub fn plan_of(cuts: [Span], needs: [Span]) -> Plan {
+pub fn plan_of(cuts: [Span], spans: [Span]) -> Plan {
   var steps = List<Step>()
   for at, cut in cuts {
     steps.push(Step {
@@ -29,14 +29,14 @@ pub fn plan_of(cuts: [Span], needs: [Span]) -> Plan {
     })
   }
 
-  requirements = needs.map(need => Requirement {
+  needs = spans.map(need => Need {
     name: "",
     left: min(need.from, need.to),
     right: max(need.from, need.to),
     dimension: need.dimension(3),
   })
 
-  Plan { title: "Sample", surfaces: ["a", "b", "c", "d", "e"], steps, requirements }
+  Plan { title: "Sample", surfaces: ["a", "b", "c", "d", "e"], steps, needs }
 }
 
 // How far a requirement's limit is beyond its worst case, in micrometers. It's near zero, so that
@@ -61,7 +61,7 @@ pub table Letter | text: Str {
 data Padding { size: Int, letter: Letter } where 0 <= size <= 40
 
 data Cut { span: Span, is_stock: Bool, offset: Deviation, name: Padding }
-data Need { span: Span, below: Slack, above: Slack, name: Padding? }
+data Wish { span: Span, below: Slack, above: Slack, name: Padding? }
 
 // A plan with all that a planner can write: stock, uneven tolerances, and names of any length.
 pub data Sketch {
@@ -69,7 +69,7 @@ pub data Sketch {
   surfaces: [Padding; 5],
   sides: [Direction?; 5],
   cuts: List<Cut>,
-  needs: [Need; 3],
+  needs: [Wish; 3],
 }
 
 fn Padding.after(self, start: Str) -> Text { start + @letter.text.repeat(@size) }
@@ -117,8 +117,8 @@ fn with_sides(take plan: Plan, sides: [Direction?]) -> Plan {
 
 fn Sketch.with_needs_aimed(self, take plan: Plan) -> Plan {
   for at, need in @needs {
-    plan.requirements[at].name = need.name.map(name => name.after("press fit")) else ""
-    plan.requirements[at].dimension = need.aimed(plan, plan.requirements[at])
+    plan.needs[at].name = need.name.map(name => name.after("press fit")) else ""
+    plan.needs[at].dimension = need.aimed(plan, plan.needs[at])
   }
 
   plan
@@ -132,8 +132,8 @@ fn can_be_stock(plan: Plan, at: Int) -> Bool {
   })
 }
 
-fn Need.aimed(self, plan: Plan, requirement: Requirement) -> Dimension {
-  worst = model.solve(plan, requirement).worst_case(plan) else return requirement.dimension
+fn Wish.aimed(self, plan: Plan, requirement: Need) -> Dimension {
+  worst = model.solve(plan, :need(requirement)).worst_case(plan) else return requirement.dimension
   nominal = requirement.dimension.nominal
   lower = Int(worst.low) - @below - nominal
   Dimension { nominal, lower, upper: max(lower, Int(worst.high) + @above - nominal) }
@@ -185,7 +185,7 @@ pub fn text_of(plan: Plan) -> Text {
     )
   }
 
-  for need in plan.requirements {
+  for need in plan.needs {
     name: Text = if need.name.is_empty() { "" } else { " as {need.name}" }
     lines.push("need {names[need.left]} to {names[need.right]} {model.size(need.dimension)}{name}")
   }

@@ -2,8 +2,8 @@
 import ./chain { Chain }
 import ./history { History }
 import ./length { Range }
-import ./machining { Part, allows, are_tied, is_in_tolerance, measured }
-import ./plan { Plan, Requirement }
+import ./machining { Part, are_tied, is_in_tolerance, is_met_by, measured }
+import ./plan { Plan, Requirement, is_about }
 
 // The range is the chain's worst case.
 pub type Verdict = passes(Range) | exceeds(Range) | no_chain
@@ -14,24 +14,24 @@ pub data Finding { requirement: Requirement, chain: Chain, verdict: Verdict }
 pub data Analysis { plan: Plan, history: History, findings: List<Finding> }
 
 pub fn analyze(take plan: Plan) -> Analysis {
-  claim result.plan == old plan and result.findings.size == result.plan.requirements.size
+  claim result.plan == old plan and result.findings.size == result.plan.requirements().size
   claim history.is_history_of(result.plan, result.history)
   claim every at, finding in result.findings {
-    finding.requirement == result.plan.requirements[at] and is_right(result.plan, finding)
+    finding.requirement == result.plan.requirements()[at] and is_right(result.plan, finding)
   }
 
   claim every finding in result.findings { has_its_chain(result.plan, finding) }
   claim result.has_trails()
 
   tracked = history.track(plan)
-  findings = plan.requirements.map(requirement => judge(plan, tracked, requirement))
+  findings = plan.requirements().map(requirement => judge(plan, tracked, requirement))
   Analysis { plan, history: tracked, findings }
 }
 
 fn judge(plan: Plan, tracked: History, requirement: Requirement) -> Finding {
-  proved require history.is_history_of(plan, tracked) and requirement.right < plan.surfaces.size
+  proved require history.is_history_of(plan, tracked) and is_about(plan, requirement)
   claim result.requirement == requirement and is_right(plan, result)
-  claim has_its_chain(plan, result) and chain.has_trails(tracked, requirement, result.chain)
+  claim has_its_chain(plan, result) and chain.has_trails(tracked, result.chain)
 
   traced = chain.trace(plan, tracked, requirement)
   if not traced.is_connected() {
@@ -50,7 +50,7 @@ fn judge(plan: Plan, tracked: History, requirement: Requirement) -> Finding {
   proof chain.worst_case_is_reached(plan.steps, traced.links, false)
   proof chain.worst_case_is_reached(plan.steps, traced.links, true)
 
-  fits = requirement.dimension.limits().cover(worst)
+  fits = requirement.limits().cover(worst)
   Finding {
     requirement,
     chain: traced,
@@ -90,7 +90,8 @@ pub spec fn is_right(plan: Plan, finding: Finding) -> Bool {
 // The chain that's shown is what makes up the dimension on every part, with no step in it twice.
 pub spec fn has_its_chain(plan: Plan, finding: Finding) -> Bool {
   links = finding.chain.links
-  chain.runs_back(plan.steps, links)
+  chain.joins_the_ends(plan, finding.requirement, finding.chain)
+    and chain.runs_back(plan.steps, links)
     and (finding.verdict is :no_chain or every part: Part {
       measured(plan, part, finding.requirement) == chain.stack(links, part)
     })
@@ -98,16 +99,14 @@ pub spec fn has_its_chain(plan: Plan, finding: Finding) -> Bool {
 
 // Each chain can be followed from its requirement's ends, one version to the next.
 pub spec fn Analysis.has_trails(self) -> Bool {
-  every finding in @findings {
-    chain.has_trails(@history, finding.requirement, finding.chain)
-  }
+  every finding in @findings { chain.has_trails(@history, finding.chain) }
 }
 
 // No part is scrapped for this requirement if all of its steps were in tolerance.
 spec fn is_safe(plan: Plan, requirement: Requirement) -> Bool {
   every part: Part {
     if is_in_tolerance(plan.steps, part) {
-      allows(requirement.dimension, measured(plan, part, requirement))
+      is_met_by(requirement, measured(plan, part, requirement))
     }
   }
 }

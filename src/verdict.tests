@@ -30,7 +30,7 @@ test "a requirement with no chain doesn't pass, however loose it is" {
 
 fn expect_plain_algebra(plan: Plan) {
   analysis = analyze(plan)
-  for at, requirement in plan.requirements {
+  for at, requirement in model.requirements(plan) {
     finding = analysis.findings[at]
     answer = model.solve(plan, requirement)
     expect finding.verdict.worst_case() == answer.worst_case(plan)

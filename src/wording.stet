@@ -3,7 +3,7 @@
 import ./fault { AirCut, Fault, Reversal }
 import ./length { Limits, Range, millimeters }
 import ./margin { long_by, short_by, spare }
-import ./plan { Plan, Requirement, Source }
+import ./plan { Plan, Source }
 import ./verdict { Analysis, Finding, Verdict }
 
 pub fn verdict_label(verdict: Verdict) -> Str {
@@ -23,14 +23,18 @@ pub fn source_label(source: Source) -> Text {
   }
 }
 
-pub fn requirement_title(plan: Plan, requirement: Requirement) -> Text {
-  ends = "{plan.surfaces[requirement.left]} to {plan.surfaces[requirement.right]}"
-  if requirement.name.is_empty() { ends } else { "{requirement.name} ({ends})" }
+pub fn title(plan: Plan, finding: Finding) -> Text {
+  match finding.requirement {
+    :need(need) => {
+      ends = "{plan.surfaces[need.left]} to {plan.surfaces[need.right]}"
+      if need.name.is_empty() { ends } else { "{need.name} ({ends})" }
+    }
+  }
 }
 
 // Says in a sentence why the requirement got its verdict.
 pub fn explanation(analysis: Analysis, finding: Finding) -> Text {
-  spec allowed = finding.requirement.dimension.limits()
+  spec allowed = finding.requirement.limits()
   claim if finding.verdict is :passes(worst) {
     result == "It has {millimeters(spare(worst, allowed))} to spare."
   }
@@ -45,7 +49,7 @@ pub fn explanation(analysis: Analysis, finding: Finding) -> Text {
     }
   }
 
-  limits = finding.requirement.dimension.limits()
+  limits = finding.requirement.limits()
   match finding.verdict {
     :passes(worst) => "It has {millimeters(spare(worst, limits))} to spare."
     :exceeds(worst) => "It could be {excess(worst, limits)}."
