@@ -23,7 +23,13 @@ pub data Arrow {
   turn: Surface? = none,  // where the chain drops to this arrow from the row above
 }
 
-pub fn Arrow.span(self) -> Span { Span.between(@from.surface, @to.surface) }
+pub fn Arrow.is_on_one_surface(self) -> Bool { @from.surface == @to.surface }
+
+pub fn Arrow.span(self) -> Span {
+  require not @is_on_one_surface()
+
+  Span.between(@from.surface, @to.surface)
+}
 
 pub fn tone_of(verdict: Verdict) -> Tone {
   claim (result is :passing) == (verdict is :passes(_))

@@ -11,6 +11,7 @@ const head_length = 10
 const label_margin = 9  // between a label and the arrowhead at each end
 const name_margin = 12
 const marker_margin = 3
+const fork_height = 22  // just above a label
 
 // The room to leave for a text.
 pub fn text_width(text: Str, font_size: Int = 12) -> Int {
@@ -28,13 +29,20 @@ fn width_percent(char: Char) -> Int {
 pub data Columns { lines: List<Int>, width: Int }
 
 pub fn Columns.fitting(names: [Text], arrows: [Arrow]) -> Columns {
-  var labels = arrows.map(arrow => Label { span: arrow.span(), width: least_length(arrow) })
+  var labels = arrows.filter_map(arrow => {
+    if arrow.is_on_one_surface() {
+      none
+    } else {
+      Label { span: arrow.span(), width: least_length(arrow) }
+    }
+  })
 
   // Each line needs room on both sides for its name, and for the widest version that's on it.
   var halves = names.map(name => text_width(name).ceil_div(2) + name_margin)
   for arrow in arrows {
     for end in [arrow.from, arrow.to] {
-      halves[end.surface] = max(halves[end.surface], marker_radius(end) + marker_margin)
+      room = spread(arrow) + marker_radius(end) + marker_margin
+      halves[end.surface] = max(halves[end.surface], room)
     }
   }
 
@@ -53,6 +61,11 @@ pub fn Columns.fitting(names: [Text], arrows: [Arrow]) -> Columns {
 fn least_length(arrow: Arrow) -> Int {
   radius = max(marker_radius(arrow.from), marker_radius(arrow.to))
   label_width(arrow) + 2 * (radius + head_length + label_margin)
+}
+
+// Two versions of one surface would hide each other, so each is drawn this far from their line.
+fn spread(arrow: Arrow) -> Int {
+  if arrow.is_on_one_surface() { least_length(arrow).ceil_div(2) } else { 0 }
 }
 
 fn label_width(arrow: Arrow) -> Int { max(text_width(arrow.caption), text_width(arrow.size)) }
@@ -79,8 +92,8 @@ pub fn figure(analysis: Analysis, columns: Columns, arrows: [Arrow]) -> Html {
 }
 
 fn draw_arrow(analysis: Analysis, columns: Columns, arrow: Arrow) -> Html {
-  from = columns.lines[arrow.from.surface]
-  to = columns.lines[arrow.to.surface]
+  from = columns.lines[arrow.from.surface] - spread(arrow)
+  to = columns.lines[arrow.to.surface] + spread(arrow)
   y = row_middle(arrow.row)
   direction = (to - from).sign()
   tail = from + direction * marker_radius(arrow.from)
@@ -99,10 +112,11 @@ fn draw_arrow(analysis: Analysis, columns: Columns, arrow: Arrow) -> Html {
   }
 
   if arrow.turn is some(surface) { parts.push(drop(columns.lines[surface], y)) }
+  if arrow.is_on_one_surface() { parts.push(fork(from, to, y)) }
 
-  ends = [arrow.from, arrow.to].map(version => {
+  ends = [(arrow.from, from), (arrow.to, to)].map(((version, x)) => {
     is_finished = version == analysis.history.finished[version.surface]
-    marker(version, is_finished, columns.lines[version.surface], y)
+    marker(version, is_finished, x, y)
   })
 
   "<g class='{arrow.kind.name} {arrow.tone.name}'>{label(arrow, (from + to) / 2, y)}{parts}{ends}</g>\n"
@@ -125,6 +139,16 @@ fn shaft(from: Int, to: Int, y: Int) -> Html {
 // Joins a version to itself in the row above.
 fn drop(x: Int, y: Int) -> Html {
   "<line class='shaft' x1='{x}' y1='{y - row_height + marker_size / 2}' x2='{x}' y2='{y}'/>"
+}
+
+// Branches a surface's line, to reach a version on each side of it.
+fn fork(left: Int, right: Int, y: Int) -> Html {
+  top = y - fork_height
+  Html.join([
+    "<line class='surface' x1='{left}' y1='{top}' x2='{right}' y2='{top}'/>",
+    "<line class='surface' x1='{left}' y1='{top}' x2='{left}' y2='{y}'/>",
+    "<line class='surface' x1='{right}' y1='{top}' x2='{right}' y2='{y}'/>",
+  ])
 }
 
 fn head(tip: Int, y: Int, direction: Int) -> Html {

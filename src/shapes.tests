@@ -50,3 +50,21 @@ test "no label or marker covers another, or leaves the figure" (
     }
   }
 }
+
+test "two versions of one surface stand apart, between the lines on either side" {
+  surface = each(0..3)
+  arrow = Arrow {
+    kind: :requirement,
+    from: Version { surface, number: each(1, 99_999), born: 2 },
+    to: Version { surface, number: 0, born: 0 },
+    caption: "removal",
+    size: "0.030 to 0.200",
+  }
+
+  columns = Columns.fitting(["a", "b", "c"], [arrow])
+  bounds = [0] + columns.lines + [columns.width]
+  reach = spread(arrow) + marker_radius(arrow.from)
+  expect 2 * spread(arrow) > label_width(arrow) + 2 * marker_radius(arrow.from)
+  expect bounds[surface] < columns.lines[surface] - reach
+  expect columns.lines[surface] + reach < bounds[surface + 2]
+}
