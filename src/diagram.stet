@@ -137,6 +137,7 @@ pub fn chain_arrows(analysis: Analysis, finding: Finding) -> List<Arrow> {
 fn requirement_arrow(finding: Finding) -> Arrow {
   (caption, size) = match finding.requirement {
     :need(need) => ("need", need.dimension.text())
+    :removal(_) => ("removal", finding.requirement.limits().text())
   }
 
   Arrow {

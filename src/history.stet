@@ -50,6 +50,10 @@ pub fn ends(plan: Plan, tracked: History, requirement: Requirement) -> (Version,
   proof stays_put(plan.steps, right.surface, right.time)
   match requirement {
     :need(need) => (tracked.finished[need.left], tracked.finished[need.right])
+    :removal(removal) => {
+      cut = tracked.measurements[removal.cut]
+      if removal.faces is :left { (cut.replaced, cut.made) } else { (cut.made, cut.replaced) }
+    }
   }
 }
 

@@ -57,7 +57,7 @@ pub fn parse_dimension(size: Str, tolerance: Str) -> Dimension {
   Dimension { nominal, upper, lower }
 }
 
-fn parse_length(text: Str) -> Int {
+pub fn parse_length(text: Str) -> Int {
   length = Millimeters.read(text) else fail Problem.bad_length
   length.units
 }

@@ -36,17 +36,22 @@ pub spec fn position(steps: [Step], part: Part, surface: Int, time: Int) -> Int 
   if step.surface > step.datum { datum + size } else { datum - size }
 }
 
-// What an inspector measures for a requirement.
+// What an inspector measures for a requirement. A removal is positive into the metal.
 pub spec fn measured(plan: Plan, part: Part, requirement: Requirement) -> Int {
   match requirement {
     :need(need) => position(plan.steps, part, need.right, plan.steps.size)
       - position(plan.steps, part, need.left, plan.steps.size)
+    :removal(removal) => {
+      moved = shift(plan.steps, part, removal.cut)
+      if removal.faces is :left { moved } else { -moved }
+    }
   }
 }
 
 pub spec fn is_met_by(requirement: Requirement, size: Int) -> Bool {
   match requirement {
     :need(need) => allows(need.dimension, size)
+    :removal(removal) => removal.least <= size and if removal.most is some(most) { size <= most }
   }
 }
 
@@ -59,6 +64,10 @@ pub spec fn end_of(plan: Plan, requirement: Requirement, side: Direction) -> End
     :need(need) => End {
       surface: if side is :left { need.left } else { need.right },
       time: plan.steps.size,
+    }
+    :removal(removal) => End {
+      surface: plan.steps.get(removal.cut)?.surface else 0,
+      time: if side == removal.faces { removal.cut } else { removal.cut + 1 },
     }
   }
 }

@@ -30,12 +30,14 @@ pub fn long_by(worst: Range, limits: Limits) -> Microns? {
 spec fn least_allowed(requirement: Requirement) -> Int {
   match requirement {
     :need(need) => need.dimension.nominal + need.dimension.lower
+    :removal(removal) => removal.least
   }
 }
 
 spec fn most_allowed(requirement: Requirement) -> Int? {
   match requirement {
     :need(need) => need.dimension.nominal + need.dimension.upper
+    :removal(removal) => removal.most
   }
 }
 

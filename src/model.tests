@@ -1,7 +1,7 @@
 // Works out a requirement by plain algebra, for the tests to compare with. It knows nothing of
 // versions or trails. It keeps each surface's position as a sum of unknowns, and subtracts.
 import ./length { Dimension, Limits, Range }
-import ./plan { Plan, Requirement, Surface }
+import ./plan { Plan, Removal, Requirement, Surface }
 
 // A surface of the blank, plus each step's size times its factor, which is -1, 0 or 1.
 pub data Position { origin: Surface, factors: List<Int> }
@@ -26,12 +26,17 @@ pub fn positions(plan: Plan, time: Int) -> List<Position> {
 
 pub fn requirements(plan: Plan) -> List<Requirement> {
   plan.needs.map(need => Requirement.need(need))
+    + plan.removals.map(each => Requirement.removal(each))
 }
 
 pub fn solve(plan: Plan, requirement: Requirement) -> Answer {
   finished = positions(plan, plan.steps.size)
   match requirement {
     :need(need) => Answer { left: finished[need.left], right: finished[need.right] }
+    :removal(removal) => {
+      moved = shift(plan, removal.cut)
+      if removal.faces is :left { moved } else { Answer { left: moved.right, right: moved.left } }
+    }
   }
 }
 
@@ -75,6 +80,7 @@ pub fn limits(requirement: Requirement) -> Limits {
       size = need.dimension
       Limits { low: i128(size.nominal) + size.lower, high: i128(size.nominal) + size.upper }
     }
+    :removal(removal) => Limits { low: removal.least, high: removal.most.map(most => i128(most)) }
   }
 }
 
@@ -136,11 +142,25 @@ pub fn Answer.cancellation(self) -> Text? {
   "{@shared_count().with_noun("shared step cancels", "shared steps cancel")}."
 }
 
+// When a removal's left version exists, and when its right one does. The older is on the outside.
+pub fn times(removal: Removal) -> List<Int> {
+  if removal.faces is :left {
+    [removal.cut, removal.cut + 1]
+  } else {
+    [removal.cut + 1, removal.cut]
+  }
+}
+
 pub fn title(plan: Plan, requirement: Requirement) -> Text {
   match requirement {
     :need(need) => {
       ends = [need.left, need.right].map(end => plan.surfaces[end]).join(" to ")
       if need.name == "" { ends } else { "{need.name} ({ends})" }
+    }
+    :removal(removal) => {
+      surface = plan.steps[removal.cut].surface
+      ends = times(removal).map(time => version_name(plan, surface, time))
+      "removal by {step_name(plan, removal.cut)} ({ends.join(" to ")})"
     }
   }
 }

@@ -1,6 +1,6 @@
 // Reads a plan's text. README.md describes the format.
 import ./length
-import ./plan { Direction, Facing, Plan, Need, Source, Step, Surface }
+import ./plan { Direction, Facing, Need, Plan, Removal, Source, Step, Surface }
 
 // `line` is none if the mistake is in the plan as a whole.
 pub data Error { line: Int?, message: Text }
@@ -25,6 +25,7 @@ type Draft {
   facings: Map<Surface, Facing> = Map(),
   steps: List<Step> = [],
   needs: List<Need> = [],
+  removals: List<Removal> = [],
   used_surfaces: Set<Surface> = Set(),  // those that a step has placed or measured from
   cut_surfaces: Set<Surface> = Set(),
 }
@@ -54,6 +55,7 @@ pub fn parse(text: Str) -> Plan {
     facings: draft.facings,
     steps: draft.steps,
     needs: draft.needs,
+    removals: draft.removals,
   }
 }
 
@@ -90,6 +92,11 @@ fn Draft.read_line(edit self, line: Str) {
     (:cut, [operation, surface, "from", datum, size, tolerance]) => {
       @add_step(:cut(operation), surface, datum, length.parse_dimension(size, tolerance))
     }
+    (:cut, [operation, surface, "from", datum, size, tolerance, "removing", ..]) => {
+      @add_step(:cut(operation), surface, datum, length.parse_dimension(size, tolerance))
+      @add_removal(surface, words[8..])
+    }
+    (:cut, _) if words.has("removing") => fail misshapen_removal()
     (:need, [one, "to", other, size, tolerance]) => {
       @add_need("", one, other, length.parse_dimension(size, tolerance))
     }
@@ -164,6 +171,33 @@ fn Draft.check_stock(self, surface: Surface, name: Str) {
       message: "`{name}` is in an earlier stock line, so it can only come after `from` in this one",
     }
   }
+}
+
+// Reads the words after `removing`, for the cut that was just added.
+fn Draft.add_removal(edit self, surface_name: Str, amounts: [Str]) {
+  (least, most): (Int, Int?) = match amounts {
+    [low] => (length.parse_length(low), none)
+    [low, "to", high] => (length.parse_length(low), length.parse_length(high))
+    else => fail misshapen_removal()
+  }
+
+  facing = @facings.get(@find_surface(surface_name)) else fail Mistake {
+    message: "`removing` needs a `faces` line above, to say which way `{surface_name}` looks",
+  }
+
+  if least < 0 {
+    fail Mistake { message: "the least removal can't be negative" }
+  }
+
+  if most is some(limit) and limit < least {
+    fail Mistake { message: "the most removal is below the least" }
+  }
+
+  @removals.push(Removal { cut: @steps.size - 1, faces: facing.direction, least, most })
+}
+
+fn misshapen_removal() -> Mistake {
+  Mistake { message: "expected `{Keyword.cut.form} removing LEAST [to MOST]`" }
 }
 
 fn Draft.add_need(edit self, name: Str, one: Str, other: Str, dimension: length.Dimension) {

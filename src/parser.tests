@@ -110,6 +110,26 @@ test "a side may follow stock, and cuts that only measure from its surface" {
   expect plan.facings == Map.of_pairs([(2, facing), (0, facing)])
 }
 
+test "a removal needs a side above it, and amounts that are in order" {
+  cut = "faces left a\ncut 10 a from b 1 ±1 removing"
+  expect complaint("{cut} -0.001") == "the least removal can't be negative"
+  expect complaint("{cut} 0.2 to 0.199") == "the most removal is below the least"
+  expect complaint("{cut} {each("?", "0.0001", "1 to x")}") == length.Problem.bad_length.message
+  expect complaint(cut + each("", " 1 to", " 1 2", " 1 to 2 um"))
+    == "expected `cut OPERATION SURFACE from DATUM SIZE TOLERANCE removing LEAST [to MOST]`"
+  expect complaint("faces left b\ncut 10 a from b 1 ±1 removing 1")
+    == "`removing` needs a `faces` line above, to say which way `a` looks"
+  expect complaint("faces left a\nstock a from b 1 ±1 removing 1")
+    == "expected `stock SURFACE from DATUM SIZE TOLERANCE`"
+}
+
+test "a removal may be exactly zero, but doesn't take the place of a need" {
+  cut = "surfaces a b\nfaces left a\ncut 10 a from b 1 ±1 removing 0 to 0\n"
+  expect parse(cut + "need a to b 1 ±1").removals
+    == [Removal { cut: 0, faces: :left, least: 0, most: 0 }]
+  expect parse(cut) fails Error { line: none, .. }
+}
+
 test "a plan that asks for nothing is refused" {
   expect parse(each("", "surfaces a b\ncut 10 a from b 1 ±1")) fails Error { line: none, .. }
 }

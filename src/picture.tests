@@ -125,6 +125,16 @@ fn expected_requirement(plan: Plan, requirement: Requirement) -> Arrow {
       left: expected_end(plan, need.left, plan.steps.size, true),
       right: expected_end(plan, need.right, plan.steps.size, true),
     }
+    :removal(removal) => {
+      surface = plan.steps[removal.cut].surface
+      ends = model.times(removal).map(time => expected_end(plan, surface, time, true))
+      Arrow {
+        label: "removal {model.allowed(requirement)}",
+        color: :dark,
+        left: ends[0],
+        right: ends[1],
+      }
+    }
   }
 }
 

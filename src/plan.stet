@@ -20,8 +20,12 @@ pub data Step { line: Int, source: Source, surface: Surface, datum: Surface, dim
 // A dimension that the finished part has to have. Its name may be empty.
 pub data Need { name: Text, left: Surface, right: Surface, dimension: Dimension } where left < right
 
+// How much step `cut` has to take off its surface, which `faces` that way.
+pub data Removal { cut: Size, faces: Direction, least: Int, most: Int? }
+  where least >= 0 and not (most is some(limit) and limit < least)
+
 // What's traced and judged: a distance between two versions of surfaces, and its limits.
-pub type Requirement = | need(Need)
+pub type Requirement = need(Need) | removal(Removal)
 
 // The steps are in the order that they're done.
 pub data Plan {
@@ -30,19 +34,28 @@ pub data Plan {
   facings: Map<Surface, Facing> = Map(),
   steps: List<Step>,
   needs: List<Need>,
+  removals: List<Removal> = [],
 }
   where (every step in steps { step.surface < surfaces.size and step.datum < surfaces.size })
-    and every need in needs { need.right < surfaces.size }
+    and (every need in needs { need.right < surfaces.size })
+    and every removal in removals {
+      removal.cut < steps.size
+        and steps[removal.cut].source is :cut(_)
+        and facings.get(steps[removal.cut].surface)?.direction == removal.faces
+    }
 
+// Returns the needs and then the removals, each as they're written.
 pub fn Plan.requirements(self) -> List<Requirement> {
   claim every requirement in result { is_about(self, requirement) }
 
   @needs.map(need => Requirement.need(need))
+    + @removals.map(removal => Requirement.removal(removal))
 }
 
 pub fn Requirement.limits(self) -> Limits {
   match self {
     :need(need) => need.dimension.limits()
+    :removal(removal) => Limits { low: removal.least, high: removal.most.map(most => i128(most)) }
   }
 }
 
@@ -50,5 +63,6 @@ pub fn Requirement.limits(self) -> Limits {
 pub spec fn is_about(plan: Plan, requirement: Requirement) -> Bool {
   match requirement {
     :need(need) => need.right < plan.surfaces.size
+    :removal(removal) => removal.cut < plan.steps.size
   }
 }

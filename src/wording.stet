@@ -29,6 +29,10 @@ pub fn title(plan: Plan, finding: Finding) -> Text {
       ends = "{plan.surfaces[need.left]} to {plan.surfaces[need.right]}"
       if need.name.is_empty() { ends } else { "{need.name} ({ends})" }
     }
+    :removal(removal) => {
+      ends = "{finding.chain.left_end.name(plan)} to {finding.chain.right_end.name(plan)}"
+      "removal by {source_label(plan.steps[removal.cut].source)} ({ends})"
+    }
   }
 }
 
