@@ -93,10 +93,12 @@ test "the longest numbers fit too" {
   most = "9223372036854775.807"
   expect_tidy_page(verdict.analyze(parser.parse("""
     surfaces a b c
+    faces left a c
     cut 10 b from a {most} +{most}/-0.001
     cut 20 c from b {most} ±{most}
     need a to c 0 ±0
     need b to c {most} ±{most}
+    {each("", "cut 30 a from b 0 ±0 removing {most}", "cut 30 c from a 0 ±0 removing {most} to {most}")}
     """)))
 }
 

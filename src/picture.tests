@@ -34,12 +34,24 @@ data Arrow { label: Text, color: Color, left: End, right: End }
 
 fn middle(area: Area) -> Int { (area.left + area.right) / 2 }
 
+// A circle is on its surface's line, or else hangs from one end of a fork that's centered on it.
+fn line_behind(arrow: Element, ring: Area) -> Int {
+  fork = arrow.all("line", "surface").map(line => line.area())
+  bar = fork.first() else return middle(ring)
+  expect middle(ring) == bar.left or middle(ring) == bar.right
+  expect fork.any(
+    line => line.left == middle(ring) and line.top == bar.top and ring.top < line.bottom
+  )
+  middle(bar)
+}
+
 fn read_end(card: Card, arrow: Element, version: Element) -> End {
   ring = version.only("rect")
   area = ring.area()
-  name = card.figure.all("text").first_where(text => middle(text.area()) == middle(area))
+  x = line_behind(arrow, area)
+  name = card.figure.all("text").first_where(text => middle(text.area()) == x)
     else panic("a version is below its surface's name")
-  expect card.figure.all("line").any(line => line.area().left == middle(area))
+  expect card.figure.all("line").any(line => line.area().left == x)
   expect color_of(version.only("text")) != color_of(ring)
 
   End {
@@ -215,11 +227,16 @@ fn expect_joined(arrows: [Element]) {
 
 // Both bars are on one scale, rounded down to a pixel. One that would be thinner is 2 pixels wide.
 fn expect_gauge(notes: Element, limits: Limits, worst: Range, color: Color) {
-  allowed = Range { low: limits.low, high: limits.high else panic("a need has two limits") }
+  // With no upper limit, the allowed bar runs a quarter past all else, and has no mark at its end.
+  farthest = max(limits.low, worst.high)
+  open_end = farthest + (farthest - min(limits.low, worst.low)) / 4 + 1
+  allowed = Range { low: limits.low, high: limits.high else open_end }
   bars = notes.all("g").map(bar => bar.only("rect"))
   expect bars.map(bar => color_of(bar)) == [:dark, color]
   expect notes.all("line").map(line => line.area().left)
-    == [bars[0].area().left, bars[0].area().right]
+    == [bars[0].area().left, bars[0].area().right].first_items(
+      if limits.high is none { 1 } else { 2 }
+    )
 
   low = min(allowed.low, worst.low)
   whole = max(allowed.high, worst.high) - low

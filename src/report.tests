@@ -1,7 +1,7 @@
 import ./length { Range }
 import ./model { millimeters }
 import ./parser
-import ./plan { Plan, Requirement }
+import ./plan { Plan, Removal, Requirement }
 import ./samples { Sketch }
 import ./verdict
 
@@ -134,10 +134,22 @@ test "any step of a chain can be loosened by the amount to spare, and no more" (
   }
 }
 
-fn with_wider_limits(take plan: Plan, at: Int, below: Int, above: Int) -> Plan {
-  plan.needs[at].dimension.upper += above
-  plan.needs[at].dimension.lower -= below
-  plan
+// The requirement with limits that give way so much, unless that makes a removal's negative.
+fn widened(requirement: Requirement, below: Int, above: Int) -> Requirement? {
+  match requirement {
+    :need(need) => {
+      var wider = copy need
+      wider.dimension.upper += above
+      wider.dimension.lower -= below
+      :need(wider)
+    }
+    :removal(removal) if below > removal.least => none
+    :removal(removal) => :removal(Removal {
+      ..removal,
+      least: removal.least - below,
+      most: removal.most.map(most => most + above),
+    })
+  }
 }
 
 test "limits that give way by the amounts short and long are just enough" (sketch: Sketch) {
@@ -146,13 +158,9 @@ test "limits that give way by the amounts short and long are just enough" (sketc
     if not lines[0].starts_with("EXCEEDS") { continue }
     short = amount_before("short", lines) else 0
     long = amount_before("long", lines) else 0
-    expect passes(with_wider_limits(plan, at, short, long), at)
-    if short > 0 {
-      expect not passes(with_wider_limits(plan, at, short - 1, long), at)
-    }
-
-    if long > 0 {
-      expect not passes(with_wider_limits(plan, at, short, long - 1), at)
+    for (below, above) in [(short, long), (max(short - 1, 0), long), (short, max(long - 1, 0))] {
+      wider = widened(model.requirements(plan)[at], below, above) else continue
+      expect (model.verdict(plan, wider) == "PASS") == (below == short and above == long)
     }
   }
 }

@@ -1,7 +1,7 @@
 // Builds plans for generated tests. There are few surfaces, so that they're often cut again.
-import ./length { Dimension }
+import ./length { Dimension, Range }
 import ./model
-import ./plan { Direction, Facing, Plan, Need, Step }
+import ./plan { Direction, Facing, Need, Plan, Removal, Step }
 
 pub type Place = Int where 0 <= it <= 4
 pub type Deviation = Int where -20 <= it <= 20
@@ -60,10 +60,12 @@ pub table Letter | text: Str {
 // A name has this many letters more than it needs.
 data Padding { size: Int, letter: Letter } where 0 <= size <= 40
 
-data Cut { span: Span, is_stock: Bool, offset: Deviation, name: Padding }
+data Allowance { below: Slack, above: Slack? }
+data Cut { span: Span, is_stock: Bool, offset: Deviation, name: Padding, removal: Allowance? }
 data Wish { span: Span, below: Slack, above: Slack, name: Padding? }
 
-// A plan with all that a planner can write: stock, uneven tolerances, and names of any length.
+// A plan with all that a planner can write: stock, sides, removals, uneven tolerances, and names of
+// any length.
 pub data Sketch {
   title: Padding,
   surfaces: [Padding; 5],
@@ -74,13 +76,13 @@ pub data Sketch {
 
 fn Padding.after(self, start: Str) -> Text { start + @letter.text.repeat(@size) }
 
-pub fn Sketch.plan(self) -> Plan { @with_needs_aimed(@unaimed_plan()) }
+pub fn Sketch.plan(self) -> Plan { @with_needs_aimed(@with_removals(@unaimed_plan())) }
 
 // The same, without the cuts that would get it refused.
 pub fn Sketch.machinable_plan(self) -> Plan {
   var plan = @unaimed_plan()
   while model.refusal(plan) is some(refusal) { plan = without_step(plan, refusal.step) }
-  @with_needs_aimed(plan)
+  @with_needs_aimed(@with_removals(plan))
 }
 
 fn Sketch.unaimed_plan(self) -> Plan {
@@ -124,6 +126,28 @@ fn Sketch.with_needs_aimed(self, take plan: Plan) -> Plan {
   plan
 }
 
+fn Sketch.with_removals(self, take plan: Plan) -> Plan {
+  for at in 0..plan.steps.size {
+    allowance = @cuts[at].removal else continue
+    facing = plan.facings.get(plan.steps[at].surface) else continue
+    if plan.steps[at].source is :stock { continue }
+    plan.removals.push(allowance.aimed(plan, Removal {
+      cut: at,
+      faces: facing.direction,
+      least: 0,
+      most: none,
+    }))
+  }
+
+  plan
+}
+
+fn Allowance.aimed(self, plan: Plan, removal: Removal) -> Removal {
+  worst = model.solve(plan, :removal(removal)).worst_case(plan) else Range { low: 100, high: 200 }
+  least = max(Int(worst.low) - @below, 0)
+  Removal { ..removal, least, most: @above.map(above => max(least, Int(worst.high) + above)) }
+}
+
 // The parser refuses stock that follows a cut, or that moves a surface which is in use.
 fn can_be_stock(plan: Plan, at: Int) -> Bool {
   surface = plan.steps[at].surface
@@ -165,8 +189,14 @@ pub fn Tangle.plan(self) -> Plan {
 }
 
 pub fn without_step(take plan: Plan, at: Int) -> Plan {
+  var removals = replace(edit plan.removals, []).filter(removal => removal.cut != at)
+  for edit removal in removals {
+    if removal.cut > at { removal.cut -= 1 }
+  }
+
   plan.steps.remove(at)
   for edit step in plan.steps[at..] { step.line -= 1 }
+  plan.removals = removals
   plan
 }
 
@@ -178,10 +208,10 @@ pub fn text_of(plan: Plan) -> Text {
     lines.push("faces {facing.direction.name} {names[surface]}")
   }
 
-  for step in plan.steps {
+  for at, step in plan.steps {
     start: Text = if step.source is :cut(operation) { "cut {operation}" } else { "stock" }
     lines.push(
-      "{start} {names[step.surface]} from {names[step.datum]} {model.size(step.dimension)}"
+      "{start} {names[step.surface]} from {names[step.datum]} {model.size(step.dimension)}{removal_text(plan, at)}"
     )
   }
 
@@ -191,4 +221,9 @@ pub fn text_of(plan: Plan) -> Text {
   }
 
   lines.join("\n")
+}
+
+fn removal_text(plan: Plan, at: Int) -> Text {
+  removal = plan.removals.first_where(each => each.cut == at) else return ""
+  " removing {model.allowed(:removal(removal)).trim_suffix(" or more")}"
 }
