@@ -121,13 +121,7 @@ pub fn Chain.path(self) -> List<Link> {
 
 // Counts the steps that move both sides alike, and so aren't in the chain.
 pub fn Chain.canceled_steps(self, tracked: History) -> Int {
-  var count = 0, version = @left_origin
-  while version.born > 0 {
-    count += 1
-    version = tracked.measurements[version.born - 1].datum
-  }
-
-  count
+  @left_origin.depth(tracked.measurements)
 }
 
 // What the links add up to on one real part.

@@ -7,7 +7,8 @@ import ./plan { Direction, Plan, Requirement, Step, Surface, is_about }
 pub data Version { surface: Surface, number: Size, born: Size }
 
 // The version that a step was measured from, the one that it made, and the one that it replaced.
-pub data Measurement { datum: Version, made: Version, replaced: Version }
+// `depth` counts the steps that lead from the blank to the one that it made.
+pub data Measurement { datum: Version, made: Version, replaced: Version, depth: Size }
 
 // There's a measurement for each step of the plan, and a finished version for each surface.
 pub data History { measurements: List<Measurement>, finished: List<Version> }
@@ -26,7 +27,8 @@ pub fn track(plan: Plan) -> History {
     replaced = current[step.surface]
     number = replaced.number + if step.source is :cut(_) { 1 } else { 0 }
     made = Version { surface: step.surface, number, born: at + 1 }
-    measurements.push(Measurement { datum: current[step.datum], made, replaced })
+    datum = current[step.datum]
+    measurements.push(Measurement { datum, made, replaced, depth: datum.depth(measurements) + 1 })
     current[step.surface] = made
   }
 
@@ -55,6 +57,11 @@ pub fn ends(plan: Plan, tracked: History, requirement: Requirement) -> (Version,
       if removal.faces is :left { (cut.replaced, cut.made) } else { (cut.made, cut.replaced) }
     }
   }
+}
+
+// Counts the steps that lead from the blank to this version.
+pub fn Version.depth(self, measurements: [Measurement]) -> Size {
+  if @born == 0 { 0 } else { measurements[@born - 1].depth }
 }
 
 // Returns a name such as "tip v2".

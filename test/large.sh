@@ -67,3 +67,14 @@ grep -qF ', 100001, 100002, 100003 and 100004. The cut on line 7 goes right.' er
 } > ordered.plan
 check ordered.plan 2
 grep -qF 'line 100004: `b33334` is listed after `a33334`' error
+
+# Every cut asks for a removal. Each chain is short, and shares all the steps before it.
+awk 'BEGIN {
+  print "surfaces a b\nfaces left a\nfaces right b\nstock b from a 2010 +-0.001"
+  for (i = 1; i <= 100000; i++)
+    printf "cut %d %s %.3f +-0.001 removing 0.018\n", i, i % 2 ? "a from b" : "b from a", 2010 - i / 50
+  print "need a to b 10 +-0.001"
+}' > shaved.plan
+check shaved.plan 0
+grep -qF '100,001 requirements: 100001 passing' report
+grep -qF '99999 shared steps cancel.' report
