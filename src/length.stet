@@ -20,6 +20,7 @@ pub table Problem | message: Str {
   bad_tolerance   | "expected a tolerance, such as ±0.05, +-0.05 or +0.02/-0.01"
   reversed_limits | "the upper deviation has to come first, as in +0.02/-0.01"
   negative_limits | "the size's upper limit is below zero"
+  too_large       | "a size in micrometers has to fit in 64 bits"
 }
 
 type Millimeters = Decimal(3)
@@ -52,9 +53,23 @@ pub fn parse_dimension(size: Str, tolerance: Str) -> Dimension {
   nominal = parse_length(size)
   if nominal < 0 { fail Problem.negative_size }
   (upper, lower) = parse_deviations(tolerance)
+  dimension(nominal, upper, lower)
+}
+
+// Reads the tolerance of a size that's yet to be found. The largest size stands in for that, since
+// it suits every tolerance that any size does.
+pub fn parse_stand_in(tolerance: Str) -> Dimension {
+  (upper, lower) = parse_deviations(tolerance)
+  dimension(Int.max_value(), upper, lower)
+}
+
+// Fails if a plan couldn't have this dimension.
+pub fn dimension(size: Microns, upper: Int, lower: Int) -> Dimension {
+  if size < 0 { fail Problem.negative_size }
+  if size > Int.max_value() { fail Problem.too_large }
   if upper < lower { fail Problem.reversed_limits }
-  if upper < -nominal { fail Problem.negative_limits }
-  Dimension { nominal, upper, lower }
+  if upper < -size { fail Problem.negative_limits }
+  Dimension { nominal: Int(size), upper, lower }
 }
 
 pub fn parse_length(text: Str) -> Int {

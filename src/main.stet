@@ -8,12 +8,18 @@ import ./machining { is_machinable }
 import ./parser
 import ./plan { Plan }
 import ./report
+import ./sizing
 import ./verdict { Analysis }
 import ./wording
 
 // A plan that can't be machined as written never gets a report or a picture.
 claim before report.write(analysis) { is_machinable(analysis.plan) }
 claim before chart.draw(analysis) { is_machinable(analysis.plan) }
+
+// Nor does one that still has a stand-in for a size.
+claim before verdict.analyze(plan) {
+  every step in plan.steps { not step.is_unknown }
+}
 
 // Finds the chain of cuts behind each finished dimension of a machining plan.
 type Command =
@@ -40,6 +46,10 @@ fn parse(bytes: [u8]) -> Plan {
       if e.line is some(line) { "line {line}: {e.message}" } else { e.message }
     )
   }
+}
+
+fn with_sizes_found(take plan: Plan) -> Plan {
+  sizing.solve(plan) catch e { fail Failure.bad_input(wording.size_refusal(e)) }
 }
 
 fn analyze_or_refuse(take plan: Plan) -> Analysis {
@@ -76,13 +86,13 @@ fn run(command: Command) -> Bool {
 
   match command {
     :check(file) => {
-      analysis = analyze_or_refuse(parse(read_input(file.path())))
+      analysis = analyze_or_refuse(with_sizes_found(parse(read_input(file.path()))))
       write(none, report.write(analysis))
       analysis.all_pass()
     }
     :draw(file, options) => {
       bytes = read_input(file.path())
-      analysis = analyze_or_refuse(parse(bytes))
+      analysis = analyze_or_refuse(with_sizes_found(parse(bytes)))
       refuse_to_overwrite(file.path(), bytes, options.out?.path())
       write(options.out?.path(), chart.draw(analysis))
       analysis.all_pass()

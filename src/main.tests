@@ -1,5 +1,6 @@
 // These tests run the real main on a simulated machine.
 import server/scenarios { CommandResult, check_all_or_nothing, read_file, run_command, write_file }
+import ./length
 import ./model
 import ./samples
 
@@ -469,5 +470,117 @@ test "a removal doesn't make its surface count in the order" with scenarios {
     expect complaint(
       "faces right c\nstock b from a 9 ±0\nstock c from a 9 ±0\ncut 10 c from a 5 ±0 removing 4"
     ) == ""
+  })
+}
+
+test "sizes are found from a need and the removals before it" with scenarios {
+  plan = """
+    surfaces a b
+    faces left a
+    faces right b
+    stock b from a ? +1/0
+    cut 10 a from b ? ±0.1 removing 0.5
+    cut 20 b from a ? ±0.05 removing 0.5 to 1
+    cut 30 a from b ? 0/-0.02 removing 0.05 to 0.2
+    need a to b 40 ±0.02
+    """
+  report = """
+    Untitled part
+    Sizes are in millimeters.
+
+    PASS: a to b
+      + op 30  a v2 from b v1  40.010  0.000/-0.020
+      3 shared steps cancel.
+      worst case  39.990 to 40.010
+      allowed     39.980 to 40.020
+      It has 0.010 to spare.
+
+    PASS: removal by op 10 (a v0 to a v1)
+      + stock  b v0 from a v0  41.360  +1.000/0.000
+      - op 10  a v1 from b v0  40.760  ±0.100
+      worst case  0.500 to 1.700
+      allowed     0.500 or more
+      It has 0.000 to spare.
+
+    PASS: removal by op 20 (b v1 to b v0)
+      - op 20  b v1 from a v1  40.110  ±0.050
+      + op 10  a v1 from b v0  40.760  ±0.100
+      1 shared step cancels.
+      worst case  0.500 to 0.800
+      allowed     0.500 to 1.000
+      It has 0.000 to spare.
+
+    PASS: removal by op 30 (a v1 to a v2)
+      + op 20  b v1 from a v1  40.110  ±0.050
+      - op 30  a v2 from b v1  40.010  0.000/-0.020
+      2 shared steps cancel.
+      worst case  0.050 to 0.170
+      allowed     0.050 to 0.200
+      It has 0.000 to spare.
+
+    4 requirements: 4 passing, 0 exceeding, 0 with no chain.
+
+    """
+  with_tool(() => {
+    expect run_command("check -", input: plan) == CommandResult { exit_code: 0, stdout: report }
+  })
+}
+
+fn left_open(line: Int, step: Str) -> Text {
+  "line {line}: the size of {step} is left open, since the needs and removals don't fix it"
+}
+
+test "a size that nothing fixes is refused" with scenarios {
+  plan = """
+    surfaces a b c
+    cut 10 b from a 4 ±0.01
+    cut 20 c from a ? ±0.1
+    cut 30 c from a ? ±0.01
+    need a to c 10 ±0.02
+    """
+  with_tool(() => expect_refused(plan, left_open(3, "op 20 on `c`")))
+}
+
+test "a size that comes out negative is refused" with scenarios {
+  plan = """
+    surfaces a b c
+    cut 10 b from a 10.001 ±0.01
+    cut 20 c from b ? ±0.01
+    need a to c 10 ±0.05
+    """
+  with_tool(
+    () => expect_refused(
+      plan,
+      "line 3: the size of op 20 on `c` comes out as -0.001, but "
+        + length.Problem.negative_size.message,
+    )
+  )
+}
+
+test "a size may come out as anything that could be written, and nothing else" with scenarios {
+  with_tool(() => {
+    start = "line 2: the size of stock on `b` comes out as"
+    expect complaint("stock b from a ? {each("±1", "-5/-5")}") == ""
+    expect complaint("stock b from a ? -5/-5\nneed a to b 0 0/-0.001")
+      == "{start} 4.999, but the size's upper limit is below zero"
+
+    most = "9223372036854775.807"
+    expect complaint("stock b from a ? ±0\nneed a to b {most} +0.001/0") == ""
+    expect complaint("stock b from a ? ±0\nneed a to b {most} +0.002/0")
+      == "{start} 9223372036854775.808, but a size in micrometers has to fit in 64 bits"
+  })
+}
+
+test "the first size at fault comes after mistakes in reading, and before shifts" with scenarios {
+  with_tool(() => {
+    air_cut = "cut 10 b from a 40 ±1\ncut 20 b from a 40 ±1\n"
+    open = "cut 30 c from a ? ±1\n"
+    negative = "cut 40 b from a ? +2/+1\n"
+    expect complaint(air_cut + open + negative) == left_open(4, "op 30 on `c`")
+    expect complaint(air_cut + negative + open)
+      .starts_with("line 4: the size of op 40 on `b` comes out as -1.500")
+    expect complaint(open + "cut 50 c from a ? -1/+1")
+      == "line 3: " + length.Problem.reversed_limits.message
+    expect complaint("need a to b ? ±1") == "line 2: " + length.Problem.bad_length.message
   })
 }

@@ -87,13 +87,13 @@ fn Draft.read_line(edit self, line: Str) {
       for name in words[2..] { @add_facing(name, direction) }
     }
     (:stock, [surface, "from", datum, size, tolerance]) => {
-      @add_step(:stock, surface, datum, length.parse_dimension(size, tolerance))
+      @add_step(:stock, surface, datum, size, tolerance)
     }
     (:cut, [operation, surface, "from", datum, size, tolerance]) => {
-      @add_step(:cut(operation), surface, datum, length.parse_dimension(size, tolerance))
+      @add_step(:cut(operation), surface, datum, size, tolerance)
     }
     (:cut, [operation, surface, "from", datum, size, tolerance, "removing", ..]) => {
-      @add_step(:cut(operation), surface, datum, length.parse_dimension(size, tolerance))
+      @add_step(:cut(operation), surface, datum, size, tolerance)
       @add_removal(surface, words[8..])
     }
     (:cut, _) if words.has("removing") => fail misshapen_removal()
@@ -145,8 +145,16 @@ fn Draft.add_step(
   take source: Source,
   surface_name: Str,
   datum_name: Str,
-  dimension: length.Dimension,
+  size: Str,
+  tolerance: Str,
 ) {
+  is_unknown = size == "?"
+  dimension = if is_unknown {
+    length.parse_stand_in(tolerance)
+  } else {
+    length.parse_dimension(size, tolerance)
+  }
+
   surface = @find_surface(surface_name)
   datum = @find_surface(datum_name)
   if surface == datum {
@@ -157,7 +165,7 @@ fn Draft.add_step(
 
   @used_surfaces.add(surface)
   @used_surfaces.add(datum)
-  @steps.push(Step { line: @line, source, surface, datum, dimension })
+  @steps.push(Step { line: @line, source, surface, datum, dimension, is_unknown })
 }
 
 // Stock describes the blank, so it can't move a surface that an earlier step relied on.

@@ -13,9 +13,16 @@ pub data Facing { direction: Direction, line: Int }
 pub type Source = stock | cut(operation: Text)
 
 // `surface` is placed at `dimension` from `datum`, on the side where the plan lists it. `line` is
-// where the plan says so, counting from 1.
-pub data Step { line: Int, source: Source, surface: Surface, datum: Surface, dimension: Dimension }
-  where surface != datum
+// where the plan says so, counting from 1. If the size `is_unknown`, the dimension's is only a
+// stand-in.
+pub data Step {
+  line: Int,
+  source: Source,
+  surface: Surface,
+  datum: Surface,
+  dimension: Dimension,
+  is_unknown: Bool = false,
+} where surface != datum
 
 // A dimension that the finished part has to have. Its name may be empty.
 pub data Need { name: Text, left: Surface, right: Surface, dimension: Dimension } where left < right

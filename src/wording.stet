@@ -4,6 +4,7 @@ import ./fault { AirCut, Fault, Reversal }
 import ./length { Limits, Range, millimeters }
 import ./margin { long_by, short_by, spare }
 import ./plan { Plan, Source }
+import ./sizing { Unsolved }
 import ./verdict { Analysis, Finding, Verdict }
 
 pub fn verdict_label(verdict: Verdict) -> Str {
@@ -86,6 +87,16 @@ pub fn summary(analysis: Analysis) -> Text {
   unchained = analysis.findings.count(finding => finding.verdict is :no_chain)
   total = analysis.findings.size.with_noun("requirement", "requirements")
   "{total}: {analysis.passing_count()} passing, {exceeding} exceeding, {unchained} with no chain."
+}
+
+// Says why a `?` has no size, beginning with its line.
+pub fn size_refusal(unsolved: Unsolved) -> Text {
+  step = unsolved.step
+  start = "line {step.line}: the size of {source_label(step.source)} on `{unsolved.surface}`"
+  match unsolved.reason {
+    :open => "{start} is left open, since the needs and removals don't fix it"
+    :unwritable(size, problem) => "{start} comes out as {millimeters(size)}, but {problem.message}"
+  }
 }
 
 // Says why a plan can't be machined, beginning with the line at fault.
