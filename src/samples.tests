@@ -210,8 +210,14 @@ pub fn text_of(plan: Plan) -> Text {
 
   for at, step in plan.steps {
     start: Text = if step.source is :cut(operation) { "cut {operation}" } else { "stock" }
+    size: Text = if step.is_unknown {
+      "? {model.tolerance(step.dimension)}"
+    } else {
+      model.size(step.dimension)
+    }
+
     lines.push(
-      "{start} {names[step.surface]} from {names[step.datum]} {model.size(step.dimension)}{removal_text(plan, at)}"
+      "{start} {names[step.surface]} from {names[step.datum]} {size}{removal_text(plan, at)}"
     )
   }
 
