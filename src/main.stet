@@ -12,9 +12,10 @@ import ./sizing
 import ./verdict { Analysis }
 import ./wording
 
-// A plan that can't be machined as written never gets a report or a picture.
+// A plan that can't be machined as written never gets a report or a picture, and isn't printed.
 claim before report.write(analysis) { is_machinable(analysis.plan) }
 claim before chart.draw(analysis) { is_machinable(analysis.plan) }
+claim before parser.fill_in(_, _, solved) { is_machinable(solved) }
 
 // Nor does one that still has a stand-in for a size.
 claim before verdict.analyze(plan) {
@@ -25,6 +26,7 @@ claim before verdict.analyze(plan) {
 type Command =
   | check(plan: cli.FileOrDash)       // print each requirement's chain and verdict
   | draw(plan: cli.FileOrDash, Draw)  // draw the cuts and chains as an SVG
+  | solve(plan: cli.FileOrDash)       // print the plan with the size that's found for each ?
 
 data Draw {
   out: cli.File?,  // save the picture here instead of printing it
@@ -39,8 +41,12 @@ fn read_input(path: Path?) -> List<u8> {
   io.reader_or_stdin(path).read_all() catch e { fail Failure.bad_input("{e}") }
 }
 
+fn text_of(bytes: [u8]) -> Str {
+  bytes.utf8() else fail Failure.bad_input("the plan isn't UTF-8 text")
+}
+
 fn parse(bytes: [u8]) -> Plan {
-  text = bytes.utf8() else fail Failure.bad_input("the plan isn't UTF-8 text")
+  text = text_of(bytes)
   parser.parse(text) catch e {
     fail Failure.bad_input(
       if e.line is some(line) { "line {line}: {e.message}" } else { e.message }
@@ -95,6 +101,13 @@ fn run(command: Command) -> Bool {
       analysis = analyze_or_refuse(with_sizes_found(parse(bytes)))
       refuse_to_overwrite(file.path(), bytes, options.out?.path())
       write(options.out?.path(), chart.draw(analysis))
+      analysis.all_pass()
+    }
+    :solve(file) => {
+      bytes = read_input(file.path())
+      written = parse(bytes)
+      analysis = analyze_or_refuse(with_sizes_found(written))
+      write(none, parser.fill_in(text_of(bytes), written, analysis.plan))
       analysis.all_pass()
     }
   }

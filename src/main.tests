@@ -7,6 +7,7 @@ import ./samples
 const screw_plan: Str = embed "../examples/bone-screw.plan"
 const screw_report: Str = embed "../examples/bone-screw.txt"
 const screw_picture: Str = embed "../examples/bone-screw.svg"
+const abutment_plan: Str = embed "../examples/abutment.plan"
 const spacer_plan = "part Spacer\nsurfaces a b\ncut 10 b from a 5 ±0.01\nneed a to b 5 ±0.02\n"
 
 fn with_tool(scene: fn()) {
@@ -33,13 +34,13 @@ test "a missing chain is enough to exit with 1" with scenarios {
   })
 }
 
-test "either command exits with 0 just when the model passes every requirement" (
+test "each command exits with 0 just when the model passes every requirement" (
   sketch: samples.Sketch,
 ) with scenarios {
   plan = sketch.machinable_plan()
   all_pass = model.requirements(plan).all(each => model.verdict(plan, each) == "PASS")
   with_tool(
-    () => for command in ["check -", "draw -"] {
+    () => for command in ["check -", "draw -", "solve -"] {
       expect run_command(command, input: samples.text_of(plan)).exit_code
         == if all_pass { 0 } else { 1 }
     }
@@ -127,9 +128,9 @@ test "whatever fails, no picture is left half written" with scenarios {
   with_tool(() => check_all_or_nothing("draw spacer -o out.svg"))
 }
 
-// Both commands refuse the plan with this message, and neither prints or saves anything else.
+// Every command refuses the plan with this message, and none prints or saves anything else.
 fn expect_refused(plan: Str, message: Str) {
-  for command in ["check -", "draw -", "draw - -o refused.svg"] {
+  for command in ["check -", "draw -", "draw - -o refused.svg", "solve -"] {
     expect run_command(command, input: plan) == refusal(message)
   }
 
@@ -228,6 +229,8 @@ fn expect_the_models_refusals(first_plan: Plan) {
     == CommandResult { exit_code, stdout: report.write(analysis) }
   expect run_command("draw -", input: samples.text_of(plan))
     == CommandResult { exit_code, stdout: chart.draw(analysis) }
+  expect run_command("solve -", input: samples.text_of(plan))
+    == CommandResult { exit_code, stdout: samples.text_of(plan) }
 }
 
 test "a plan is refused just where plain algebra finds its first fault" (
@@ -583,4 +586,97 @@ test "the first size at fault comes after mistakes in reading, and before shifts
       == "line 3: " + length.Problem.reversed_limits.message
     expect complaint("need a to b ? ±1") == "line 2: " + length.Problem.bad_length.message
   })
+}
+
+// `solve` prints this, and the other commands say the same of that as of the plan.
+fn expect_solved(plan: Str, solved: Str, exit_code: u8) {
+  expect run_command("solve -", input: plan) == CommandResult { exit_code, stdout: solved }
+  for command in ["check -", "draw -", "solve -"] {
+    expect run_command(command, input: plan) == run_command(command, input: solved)
+  }
+}
+
+test "solve finds every size of an abutment" with scenarios {
+  solved = """
+    part Dental abutment
+    surfaces apex hex seat collar margin top
+    faces left apex hex seat
+    faces right collar margin top
+    stock top from apex 14.400 ±0.3
+    cut 10 apex from top 13.700 ±0.1 removing 0.3
+    cut 10 seat from apex 4.070 ±0.03
+    cut 10 hex from apex 1.710 ±0.03
+    cut 20 top from seat 9.150 ±0.05 removing 0.3
+    cut 20 collar from top 7.010 ±0.03
+    cut 20 margin from top 5.610 ±0.03
+    cut 30 seat from top 9.060 ±0.01 removing 0.03 to 0.2
+    cut 40 apex from seat 4.000 ±0.02 removing 0.05
+    cut 50 top from seat 9.000 ±0.02 removing 0.03 to 0.1
+    need seat to collar 2.05 ±0.05 as cuff
+    need hex to seat 2.45 ±0.15 as hex height
+    need apex to top 13 ±0.05 as overall
+    need margin to top 5.55 ±0.1 as post
+    need seat to top 9 ±0.03 as height
+
+    """
+  with_tool(() => expect_solved(abutment_plan, solved, 0))
+}
+
+test "solve finds sizes together, and exits with 1 if an aim that it skipped fails" with scenarios {
+  plan = """
+    surfaces a b c d   // is c needed?
+    cut 10 b from a   ?  ±0.01 // was ? before
+    cut 20 c from b   ?  +0.005/0
+
+    cut 30 d from c   ?  0/-0.02
+    need a to c 12 ±0.05
+    need d to b 15 +0.1/0
+    need a to d 20 ±0.05
+    need b to c 7.2 ±0.05
+
+    """
+  solved = """
+    surfaces a b c d   // is c needed?
+    cut 10 b from a   4.950  ±0.01 // was ? before
+    cut 20 c from b   7.047  +0.005/0
+
+    cut 30 d from c   8.010  0/-0.02
+    need a to c 12 ±0.05
+    need d to b 15 +0.1/0
+    need a to d 20 ±0.05
+    need b to c 7.2 ±0.05
+
+    """
+  with_tool(() => expect_solved(plan, solved, 1))
+}
+
+test "solve changes no byte but the size's" with scenarios {
+  start = each("", "\u{feff}") + "surfaces ? b?\r\n\r\npart ?\n\tcut ? b? from ?\t"
+  rest = " +-0.1//?\r\r\nneed ? to b? 5 ±1 as ?" + each("", "\n", "\r\n\n")
+  with_tool(() => expect_solved("{start}?{rest}", "{start}5.000{rest}", 0))
+}
+
+test "every command says the same of a plan as of its sizes written out" (
+  sketch: samples.Sketch,
+  is_unknown: [Bool; 16],
+) with scenarios {
+  var plan = sketch.machinable_plan()
+  for at in 0..plan.steps.size { plan.steps[at].is_unknown = is_unknown[at] }
+  with_tool(
+    () => loop {
+      text = samples.text_of(plan)
+      solved = sizing.solve(plan) catch e {
+        expect_refused(text, wording.size_refusal(e))
+        for edit step in plan.steps {
+          if step.line == e.step.line { step.is_unknown = false }
+        }
+
+        continue
+      }
+
+      if model.refusal(solved) is some(expected) { return expect_refused(text, expected.message) }
+      all_pass = model.requirements(solved).all(each => model.verdict(solved, each) == "PASS")
+      return expect_solved(text, samples.text_of(solved), if all_pass { 0 } else { 1 })
+    }
+  )
 }

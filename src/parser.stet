@@ -59,6 +59,27 @@ pub fn parse(text: Str) -> Plan {
   }
 }
 
+// Returns the text that was read as `written`, with each `?` replaced by the size in `solved`.
+pub fn fill_in(text: Str, written: Plan, solved: Plan) -> Text {
+  var sizes = Map<Int, Int>()  // by line
+  for at, step in written.steps {
+    if step.is_unknown { sizes[step.line] = solved.steps[at].dimension.nominal }
+  }
+
+  var filled = List<Text>()
+  for at, line in text.split_text("\n") {
+    filled.push(if sizes.get(at + 1) is some(size) { with_size(line, size) } else { line })
+  }
+
+  filled.join("\n")
+}
+
+// A name may have a `?` too, but only a comment can have one after the size.
+fn with_size(line: Str, size: Int) -> Text {
+  mark = line.cut_text("//").0.find_last('?') else panic("the line's size is unknown")
+  "{line[..mark]}{length.millimeters(size)}{line[mark + 1..]}"
+}
+
 fn Draft.read_line(edit self, line: Str) {
   (content, comment) = line.cut_text("//")
 

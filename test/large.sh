@@ -78,3 +78,19 @@ awk 'BEGIN {
 check shaved.plan 0
 grep -qF '100,001 requirements: 100001 passing' report
 grep -qF '99999 shared steps cancel.' report
+
+# The same plan, with every size left to be found.
+sed -E '/^(stock|cut)/s/ [0-9.]+ \+-/ ? +-/' shaved.plan > unknown.plan
+timeout 20 "$PROGRAM" solve unknown.plan > solved.plan
+sed '/^stock/s/2010/2010.000/' shaved.plan | cmp - solved.plan
+
+# Every chain has two sizes to be found, and none is fixed until the last need.
+awk 'BEGIN {
+  n = 100000
+  printf "surfaces"; for (i = 0; i <= n; i++) printf " s%d", i; print ""
+  for (i = 1; i <= n; i++) printf "cut %d s%d from s%d ? +-0.001\n", i, i, i - 1
+  for (i = n; i >= 2; i--) printf "need s%d to s%d 3 +-0.002\n", i - 2, i
+  print "need s0 to s1 1 +-0.001"
+}' > coupled.plan
+timeout 20 "$PROGRAM" solve coupled.plan > solved.plan
+test "$(grep -cE '^cut [0-9]*([13579] .* 1|[02468] .* 2)\.000 ' solved.plan)" = 100000
