@@ -31,6 +31,8 @@ pub fn solve(take plan: Plan) -> Plan {
 }
 
 fn find_moves(plan: Plan, tracked: History) -> Differences {
+  proved require history.is_history_of(plan, tracked)
+
   var moves = Differences(plan.surfaces.size + plan.steps.size)
   for at, step in plan.steps {
     if not step.is_unknown {
