@@ -53,6 +53,9 @@ pub data Plan {
 
 // Returns the needs and then the removals, each as they're written.
 pub fn Plan.requirements(self) -> List<Requirement> {
+  claim result.size == @needs.size + @removals.size
+  claim every at, need in @needs { result[at] == :need(need) }
+  claim every at, removal in @removals { result[@needs.size + at] == :removal(removal) }
   claim every requirement in result { is_about(self, requirement) }
 
   @needs.map(need => Requirement.need(need))
