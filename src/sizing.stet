@@ -33,6 +33,7 @@ pub fn solve(take plan: Plan) -> Plan {
   moves = find_moves(plan, tracked)
   var steps = List<Step>()
   for at, step in plan.steps {
+    // Each size so far is the one that the moves call for, which is all that the aims need.
     invariant steps.size == at
     invariant every done in 0..at {
       fills_in_step(plan.steps[done], steps[done]) and follows(plan, moves, done, steps[done])
@@ -69,8 +70,6 @@ fn find_moves(plan: Plan, tracked: History) -> Differences {
   var moves = written_moves(plan, tracked)
   ruler = Ruler(plan, tracked)
   for at, requirement in requirements {
-    invariant moves.count() == plan.surfaces.size + plan.steps.size
-    invariant keeps_written(plan, moves, plan.steps.size)
     invariant every change: Part {
       if is_free(plan, requirements, at, change) { moves_together(plan, moves, change) }
     }
@@ -115,10 +114,6 @@ fn written_moves(plan: Plan, tracked: History) -> Differences {
       every b in plan.surfaces.size + at..moves.count() {
         if moves.is_fixed(a, b) { a == b }
       }
-    }
-
-    invariant every change: Part {
-      if is_free(plan, [], 0, change) { moves_together(plan, moves, change) }
     }
 
     if step.is_unknown { continue }

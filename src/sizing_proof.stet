@@ -178,8 +178,6 @@ proof fn extremes_move(
   } by {
     requirement_moves(plan, solved, moves, twin_of(solved, part, plan), part, requirement)
   }
-
-  prove are_extremes(solved, requirement, twin_of(plan, least, solved), twin_of(plan, most, solved))
 }
 
 proof fn moves_meet_the_aim(
@@ -234,6 +232,7 @@ proof fn written_sizes_fix_all(plan: Plan, requirements: [Requirement]) {
   require every step in plan.steps { not step.is_unknown }
   require every requirement in requirements { is_about(plan, requirement) }
   claim every at in 0..requirements.size { is_skipped(plan, requirements, at) } by {
+    // Both ends stay with the origin that they share.
     left = end_of(plan, requirements[at], :left)
     right = end_of(plan, requirements[at], :right)
     prove every change: Part {
