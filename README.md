@@ -2,7 +2,7 @@
 
 `chains` reads a machining plan and finds the chain of cuts behind each finished dimension, even
 where a datum was later cut away. It adds up each chain's worst case, and says whether that fits the
-allowance.
+allowance. It can also check what each cut removes, and work out the sizes to cut to.
 
 ![The cuts and chains of a bone screw](examples/bone-screw.svg)
 
@@ -11,11 +11,12 @@ allowance.
     stet build
     tmp/main check examples/bone-screw.plan
     tmp/main draw examples/bone-screw.plan -o tmp/screw.svg
+    tmp/main solve examples/abutment.plan
 
 `check` prints [a report](examples/bone-screw.txt). `draw` saves the picture, or prints it if there's
-no `-o`. A plan named `-` is read from standard input. Both exit with 0 if every requirement passes,
-1 if any doesn't (as in this example), 2 for a bad plan or command line, and 3 if the output can't
-be written.
+no `-o`. `solve` prints the plan with [its unknown sizes](#finding-the-sizes) filled in. A plan named
+`-` is read from standard input. All three exit with 0 if every requirement passes, 1 if any doesn't
+(as for the bone screw), 2 for a bad plan or command line, and 3 if the output can't be written.
 
 ## Writing a plan
 
@@ -43,28 +44,87 @@ its first cut, and operation 30 cut that away. So the errors of all three cuts a
 | EXCEEDS | A part could be outside the limits though each cut is in tolerance. |
 | NO CHAIN | Nothing ties the two surfaces together. A cut or a `stock` line is missing. |
 
+## Sides and removals
+
+`faces left NAME ...` and `faces right NAME ...` say which way surfaces look, away from their metal. A
+surface is given its side once, before its first cut.
+
+A cut of such a surface may then end with `removing LEAST` or `removing LEAST to MOST`. Its *removal* is
+the distance from the version that it replaces to the one that it makes, into the metal. That's a
+requirement, which is traced and judged like a need, and follows the needs in the report and the
+picture. On its card, the surface's line forks, with one version on each side. A removal is NO CHAIN if
+nothing ties its two versions, as when no `stock` line places the surface that's first cut away.
+
+## Finding the sizes
+
+The size of a `stock` or a `cut` may be `?`, with its tolerance as usual.
+
+    surfaces a b
+    faces left a
+    faces right b
+    stock b from a ? +1/0
+    cut 10 a from b ? ±0.1 removing 0.5
+    cut 20 b from a ? ±0.05 removing 0.5 to 1
+    cut 30 a from b ? 0/-0.02 removing 0.05 to 0.2
+    need a to b 40 ±0.02
+
+The sizes are chosen together, to meet an aim for each need as written, and then for each removal.
+
+- A need's aim is a worst case that's centered between its limits. Of two micrometers that are equally
+  near, the dimension gets the shorter.
+- A removal's aim is a least removal of exactly LEAST.
+- An aim is skipped if it has no chain, or if the written sizes and earlier aims already fix its worst
+  case. It's still judged.
+
+Here the need makes op 30 40.010, which runs from 39.990 to 40.010. Op 20 has to leave it 0.050 to
+remove, so op 20's shortest is 40.060, and its size is 40.110. Its longest is 40.160, so op 10's
+shortest is 40.660. And op 10's longest is 40.860, so the bar is at least 41.360. `solve` prints the
+plan with no other byte changed, and these four lines in it:
+
+    stock b from a 41.360 +1/0
+    cut 10 a from b 40.760 ±0.1 removing 0.5
+    cut 20 b from a 40.110 ±0.05 removing 0.5 to 1
+    cut 30 a from b 40.010 0/-0.02 removing 0.05 to 0.2
+
+`check` and `draw` use the same sizes, and one of the four parts of the report is:
+
+    PASS: removal by op 30 (a v1 to a v2)
+      + op 20  b v1 from a v1  40.110  ±0.050
+      - op 30  a v2 from b v1  40.010  0.000/-0.020
+      2 shared steps cancel.
+      worst case  0.050 to 0.170
+      allowed     0.050 to 0.200
+      It has 0.000 to spare.
+
+**A skipped aim may fail where a compromise would pass.** With `cut 10 b from a ? ±0.01`, a first need
+of `10 ±0.1` makes the size 10.000, and a second of `10.05 ±0.02` exceeds, though 10.050 meets both.
+Try the tightest need first, or write the size yourself.
+
 ## Plans that are refused
 
-A plan that can't be machined as written gets exit code 2, the line of its first fault, and no report
-or picture. These are looked for in order.
+A plan that can't be machined as written gets exit code 2, the line of its first fault, and no report,
+picture or sizes. These are looked for in order.
 
 1. **A mistake in a line,** such as a `stock`, `cut` or `need` whose upper limit is below zero.
-   `5 -6/-7` is refused, and `0 ±0.01` is fine.
-2. **A cut that may find no metal.** A cut's *shift* is how far it moves its surface to the right. A
-   plan doesn't say on which side the metal is, so a surface may only ever move one way. The first cut
-   at which it could have moved both ways is refused. A shift that only reaches zero is fine. Rough a
-   face to 40.05 ±0.2 and finish it to 40 ±0.01, and you get:
+   `5 -6/-7` is refused, and `0 ±0.01` is fine. A removal is refused if its LEAST is negative, its
+   MOST is below that, or its surface has no side yet.
+2. **A `?` with no size.** The first is refused that the aims leave open, or that comes out as a size
+   which couldn't be written there, such as a negative one.
+3. **A cut that may find no metal.** A cut's *shift* is how far it moves its surface to the right. A cut
+   that could shift its surface the way it faces is refused. A surface with no side may only ever move
+   one way, so the first cut at which it could have moved both ways is refused. A shift that only
+   reaches zero is fine. Rough a face to 40.05 ±0.2 and finish it to 40 ±0.01, and you get:
 
        chains: line 3: op 20 on `b` may find no metal, since a surface can only move one way. Its shift to the right is -0.260 to 0.160, which adds up from lines 2 and 3.
 
-3. **Sizes that contradict the list of surfaces.** Each surface that a `need` names is compared, as
+4. **Sizes that contradict the list of surfaces.** Each surface that a `need` names is compared, as
    finished, with the nearest such surface before it that's tied to it. It's refused if it lies left
    of that one on every part, at the line of the last step to place either. Surfaces that could
    coincide are fine.
 
 Some faults aren't caught, so a plan can have them and still pass:
 
-- A surface that only ever moves away from its metal, as when 41 is cut from a blank of 40.
+- A surface with no side that only ever moves away from its metal, as when 41 is cut from a blank of 40.
 - A cut that isn't tied to the version that it replaces, such as the first cut of a surface that no
   earlier step uses. It has no shift, and isn't judged.
 - The order of surfaces that no `need` names, since they may have been cut off the part. Nor is a
@@ -81,27 +141,36 @@ The refusals above check that only in part. With a fault that they don't catch, 
 out of tolerance though its requirement passes.
 
 - A plan that gets a report or a picture has no surface that could shift both ways, on one part or on
-  two that are made in tolerance. Nor does a needed surface always lie left of its neighbor.
+  two that are made in tolerance. No cut with a shift could move a surface the way it faces. Nor does a
+  needed surface always lie left of its neighbor.
 - A plan is refused for a shift or for its order only if it has that fault, and the fault that's found
   is the first, with shifts before order.
 - A refused cut's least and most shift are exact, and the steps that are found add up to the shift on
   every part. An earlier cut is found just when one could have gone the other way. For the order, the
   step that's found is the last to place either surface. Putting these into words and line numbers is
   only tested.
-- If a requirement passes, every part whose steps are all in tolerance meets it. If it exceeds, there
-  is such a part that doesn't.
+- Every need and removal is judged. If one passes, every part whose steps are all in tolerance meets
+  it. If it exceeds, there is such a part that doesn't.
 - The worst case is exact: no such part is outside it, and one reaches each end.
-- The verdict is NO CHAIN just when the two surfaces trace back to two surfaces of the blank that no
+- The verdict is NO CHAIN just when the two ends trace back to two surfaces of the blank that no
   `stock` lines tie together. The chain then ends on those two.
-- A connected chain's steps add up to the finished dimension on every part, and none is in it twice.
+- A connected chain's steps add up to the finished dimension or the removal on every part, and none is
+  in it twice.
 - Each cut is recorded against the version of its datum that existed at the time.
 - The amount to spare is the distance to the nearer limit. Any one step can be loosened by that much
   each way, and every part still meets that requirement. Others that use the step may not.
 - The amounts short and long are those of the shortest and longest parts that can be made in
   tolerance. The sentence under a PASS or an EXCEEDS puts each amount with its own word.
 - The word PASS is chosen for a passing verdict and no other.
-- When `check` or `draw` finishes its work, it exits with 0 if every requirement passes, and with 1 if
+- When a command finishes its work, it exits with 0 if every requirement passes, and with 1 if
   not. If it fails, it exits with neither. (`--help` checks nothing, and exits with 0.)
+
+For the sizes to be found, the aims are [stated of the same model](src/aims.stet).
+
+- If sizes are found, they meet every aim that isn't skipped, to the micrometer, and nothing else in
+  the plan changes. No plan is judged while it still has a `?`.
+- A plan with no `?` is never refused for one. That a `?` is refused just when it should be is only
+  tested, as is the text that `solve` prints.
 
 For the picture, the proofs stop at the list of arrows and at a few sizes, before any SVG is written.
 
@@ -115,20 +184,25 @@ For the picture, the proofs stop at the list of arrows and at a few sizes, befor
 
 ## What's checked at run time
 
-A plan's steps and requirements name listed surfaces, and two different ones. Neither a size nor its
-upper limit is negative, and its deviations are in order. The parser refuses a plan that breaks these,
+A plan's steps and needs name listed surfaces, and two different ones. Neither a size nor its upper
+limit is negative, and its deviations are in order. A removal belongs to a cut, has the side of that
+cut's surface, and has limits that are in order and not negative. A plan that breaks these is refused,
 and the types check them again. Arithmetic and indexes that aren't proved safe are checked too, so an
 overflow would stop the program and not give a wrong number. It isn't proved that this never happens.
 
 ## What's only tested
 
-The tests generate plans with stock, uneven tolerances, long names, and limits within micrometers of
-the worst case. They compare what's printed with [plain algebra](src/model.tests).
+The tests generate plans with stock, sides, removals, uneven tolerances, long names, and limits within
+micrometers of the worst case. They compare what's printed with [plain algebra](src/model.tests).
 
 - **Reading a plan.** A generated plan reads back as it was written, and examples cover the refusals
   and exit codes 2 and 3.
 - **A refusal's message,** word for word, on plans whose versions overlap, touch or pass each other by
   single micrometers.
+- **Which `?` is refused,** and with what value, against [elimination](src/sizing.tests) with one
+  unknown for each step.
+- **What `solve` prints.** Only the sizes change, and `check` and `draw` say the same of it as of the
+  plan.
 - **The report's text:** printing each verdict by its own requirement, turning numbers into digits,
   each row's words, the count of canceled steps and the summary. The printed rows also have to add up
   to the printed worst case.
@@ -138,4 +212,5 @@ the worst case. They compare what's printed with [plain algebra](src/model.tests
   card. Widths of text are estimated, with extra room for symbols and alphabets that the font may
   lack. The tests don't run a browser.
 - **Saving.** A picture is never left half written, or saved over the plan that it was drawn from.
-- **Size.** A plan of 100,000 cuts takes about a second, however long its shifts' chains are.
+- **Size.** A plan of 100,000 cuts takes about a second, however long its shifts' chains are. So
+  does finding 100,000 sizes whose requirements have short chains.

@@ -650,6 +650,15 @@ test "solve finds sizes together, and exits with 1 if an aim that it skipped fai
   with_tool(() => expect_solved(plan, solved, 1))
 }
 
+test "a skipped aim may fail where a compromise would pass, as the README says" with scenarios {
+  cut = "surfaces a b\ncut 10 b from a ? ±0.01\n"
+  (loose, tight) = ("need a to b 10 ±0.1\n", "need a to b 10.05 ±0.02\n")
+  with_tool(() => {
+    expect_solved(cut + loose + tight, cut.replace("?", "10.000") + loose + tight, 1)
+    expect_solved(cut + tight + loose, cut.replace("?", "10.050") + tight + loose, 0)
+  })
+}
+
 test "solve changes no byte but the size's" with scenarios {
   start = each("", "\u{feff}") + "surfaces ? b?\r\n\r\npart ?\n\tcut ? b? from ?\t"
   rest = " +-0.1//?\r\r\nneed ? to b? 5 ±1 as ?" + each("", "\n", "\r\n\n")
