@@ -1,9 +1,10 @@
 # Notes
 
 ## Open questions about the spec
-- **Should two old messages mention the new words?** A plan that uses none of them has to get the
-  same answers as before. So an unknown first word is still told "expected part, surfaces, stock, cut
-  or need", without `faces`, and a misshapen cut is only shown `removing` if it has that word.
+- **How should limits be shown if they're an odd number of micrometers apart?** Their middle is
+  then half a micrometer, which no plan can give, and an equal tolerance about a whole one would move
+  a limit, against rules 1 and 3. So the limits are kept, the size is the shorter of the two nearest
+  micrometers, and the tolerance is uneven by one: `10..10.005` reads `10.002` and `+0.003/-0.002`.
 
 ## Rules that must always hold
 1. If a requirement is shown as passing, no part whose cuts are all in tolerance can break it.
@@ -21,6 +22,8 @@
 10. Found sizes meet every aim that isn't skipped, to the micrometer.
 11. `check` and `draw` say the same of a plan as of what `solve` prints for it, and `solve` changes no
     byte but the `?` of each size.
+12. A plan with `LOW..HIGH` gets the same verdicts, found sizes and refusals as with the sizes and
+    tolerances that are shown for them.
 
 ## Other rules
 - Sizes count as well as tolerances, so a tight chain that's aimed at the wrong size doesn't pass.
@@ -37,6 +40,9 @@
   `stock` lines, and cuts that only measure from the surface.
 - Only a cut can have `removing`. A `?` is only special as the size of a `stock` or a `cut`, so a
   surface or an operation may be named `?`.
+- `..` is only special in the size of a `stock`, a `cut` or a `need`, so a name may have it.
+- A message about a line's form gives all that the line can be. Limits that are followed by a stray
+  word get that message, unless the word reads as a tolerance.
 - A found size couldn't be written if it's negative, its upper limit is below zero, or it's beyond 64
   bits. A plan with no `need` is refused for that before any `?` is.
 - A `need` is about the finished part wherever it's written, and may name its surfaces in either order.
