@@ -69,6 +69,17 @@ test "a plan that can't be read gives 2, and no verdicts" with scenarios {
   })
 }
 
+test "an unknown first word is told every word that can begin a line" with scenarios {
+  plan = """
+    surfaces a b
+    face right b
+    cut 10 b from a 10 ±0.02
+    need a to b 10 ±0.05
+    """
+  message = "line 2: expected part, surfaces, faces, stock, cut or need, but found `face`"
+  with_tool(() => expect_refused(plan, message))
+}
+
 test "draw prints or saves the same picture, and exits as check does" with scenarios {
   with_tool(() => {
     expect run_command("draw screw") == CommandResult { exit_code: 1, stdout: screw_picture }

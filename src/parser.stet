@@ -13,7 +13,7 @@ table Keyword | form: Str {
   surfaces    | "surfaces NAME NAME ..."
   faces       | "faces left|right NAME ..."
   stock       | "stock SURFACE from DATUM SIZE TOLERANCE"
-  cut         | "cut OPERATION SURFACE from DATUM SIZE TOLERANCE"
+  cut         | "cut OPERATION SURFACE from DATUM SIZE TOLERANCE [removing LEAST [to MOST]]"
   need        | "need SURFACE to SURFACE SIZE TOLERANCE [as NAME]"
 }
 
@@ -98,7 +98,7 @@ fn Draft.read_line(edit self, line: Str) {
   words = content.words().list()
   first = words.first() else return
   keyword = Keyword.from_name(first) else fail Mistake {
-    message: "expected part, surfaces, stock, cut or need, but found `{first}`",
+    message: "expected part, surfaces, faces, stock, cut or need, but found `{first}`",
   }
 
   match (keyword, words[1..]) {
@@ -117,7 +117,6 @@ fn Draft.read_line(edit self, line: Str) {
       @add_step(:cut(operation), surface, datum, size, tolerance)
       @add_removal(surface, words[8..])
     }
-    (:cut, _) if words.has("removing") => fail misshapen_removal()
     (:need, [one, "to", other, size, tolerance]) => {
       @add_need("", one, other, length.parse_dimension(size, tolerance))
     }
@@ -125,9 +124,11 @@ fn Draft.read_line(edit self, line: Str) {
     (:need, [one, "to", other, size, tolerance, "as", _, ..]) => {
       @add_need(words[7..].join(" "), one, other, length.parse_dimension(size, tolerance))
     }
-    else => fail Mistake { message: "expected `{keyword.form}`" }
+    else => fail misshapen(keyword)
   }
 }
+
+fn misshapen(keyword: Keyword) -> Mistake { Mistake { message: "expected `{keyword.form}`" } }
 
 fn is_line_break(char: Char) -> Bool {
   char is '\r' | '\u{b}' | '\u{c}' | '\u{85}' | '\u{2028}' | '\u{2029}'
@@ -207,7 +208,7 @@ fn Draft.add_removal(edit self, surface_name: Str, amounts: [Str]) {
   (least, most): (Int, Int?) = match amounts {
     [low] => (length.parse_length(low), none)
     [low, "to", high] => (length.parse_length(low), length.parse_length(high))
-    else => fail misshapen_removal()
+    else => fail misshapen(:cut)
   }
 
   facing = @facings.get(@find_surface(surface_name)) else fail Mistake {
@@ -223,10 +224,6 @@ fn Draft.add_removal(edit self, surface_name: Str, amounts: [Str]) {
   }
 
   @removals.push(Removal { cut: @steps.size - 1, faces: facing.direction, least, most })
-}
-
-fn misshapen_removal() -> Mistake {
-  Mistake { message: "expected `{Keyword.cut.form} removing LEAST [to MOST]`" }
 }
 
 fn Draft.add_need(edit self, name: Str, one: Str, other: Str, dimension: length.Dimension) {

@@ -61,10 +61,14 @@ fn complaint(lines: Str) -> Text {
   "accepted"
 }
 
+const cut_form =
+  "expected `cut OPERATION SURFACE from DATUM SIZE TOLERANCE [removing LEAST [to MOST]]`"
+
 test "a line of the wrong shape is refused, with its number" {
-  expect complaint("drill a") == "expected part, surfaces, stock, cut or need, but found `drill`"
+  expect complaint("drill a")
+    == "expected part, surfaces, faces, stock, cut or need, but found `drill`"
   expect complaint(each("cut a from b 1 ±1", "cut 10 a from b 1 ±1 ±2", "cut 10 a from b 1"))
-    == "expected `cut OPERATION SURFACE from DATUM SIZE TOLERANCE`"
+    == cut_form
   expect complaint(each("\n\nneed a b 1 ±1", "need a to b 1 ±5 um", "need a to b 1 ±1 as"))
     == "expected `need SURFACE to SURFACE SIZE TOLERANCE [as NAME]`"
   expect complaint("need a to b 1 ±0.0001") == length.Problem.bad_length.message
@@ -115,8 +119,7 @@ test "a removal needs a side above it, and amounts that are in order" {
   expect complaint("{cut} -0.001") == "the least removal can't be negative"
   expect complaint("{cut} 0.2 to 0.199") == "the most removal is below the least"
   expect complaint("{cut} {each("?", "0.0001", "1 to x")}") == length.Problem.bad_length.message
-  expect complaint(cut + each("", " 1 to", " 1 2", " 1 to 2 um"))
-    == "expected `cut OPERATION SURFACE from DATUM SIZE TOLERANCE removing LEAST [to MOST]`"
+  expect complaint(cut + each("", " 1 to", " 1 2", " 1 to 2 um")) == cut_form
   expect complaint("faces left b\ncut 10 a from b 1 ±1 removing 1")
     == "`removing` needs a `faces` line above, to say which way `a` looks"
   expect complaint("faces left a\nstock a from b 1 ±1 removing 1")
