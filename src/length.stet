@@ -21,6 +21,11 @@ pub table Problem | message: Str {
   reversed_limits | "the upper deviation has to come first, as in +0.02/-0.01"
   negative_limits | "the size's upper limit is below zero"
   too_large       | "a size in micrometers has to fit in 64 bits"
+  three_dots      | "three dots in a row could be read two ways, so write limits as in 1..5 or 0.1..0.5"
+  missing_limit   | "a limit is missing, so write both, as in 9.98..10.02"
+  unknown_limit   | "a limit can't be `?`, so give a size that's to be found a tolerance, as in ? ±0.02"
+  negative_low    | "the low limit can't be negative"
+  high_below_low  | "the high limit is below the low one, which has to come first, as in 9.98..10.02"
 }
 
 type Millimeters = Decimal(3)
@@ -61,6 +66,30 @@ pub fn parse_dimension(size: Str, tolerance: Str) -> Dimension {
 pub fn parse_stand_in(tolerance: Str) -> Dimension {
   (upper, lower) = parse_deviations(tolerance)
   dimension(Int.max_value(), upper, lower)
+}
+
+// Reads a size that's given as its two limits, such as "9.98..10.02".
+pub fn parse_limits(text: Str) -> Dimension {
+  if text.contains("...") { fail Problem.three_dots }
+  (low, some(high)) = text.cut_text("..") else fail Problem.missing_limit
+  if low.is_empty() or high.is_empty() { fail Problem.missing_limit }
+  if low == "?" or high == "?" { fail Problem.unknown_limit }
+  between(parse_length(low), parse_length(high))
+}
+
+// Returns the middle of two limits, with the tolerance that reaches them. A middle that falls
+// between two micrometers is taken as the shorter, and the upper deviation makes up for it.
+fn between(low: Int, high: Int) -> Dimension {
+  claim succeeds == (0 <= low <= high)
+  claim if succeeds { result.upper + result.lower == (high - low) % 2 }
+
+  // No part is let in or left out by the way that its limits are shown.
+  claim if succeeds { result.range() == Range { low, high } }
+
+  if low < 0 { fail Problem.negative_low }
+  if high < low { fail Problem.high_below_low }
+  middle = low + (high - low) / 2
+  Dimension { nominal: middle, upper: high - middle, lower: low - middle }
 }
 
 // Fails if a plan couldn't have this dimension.

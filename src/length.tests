@@ -58,3 +58,42 @@ test "a size is read just when its limits allow a length of zero or more" (
     expect is_read == (i128(nominal) + upper >= 0)
   }
 }
+
+test "limits are shown as their middle, with an equal tolerance each way" {
+  expect parse_limits("9.98..10.02").text() == "10.000 ±0.020"
+  expect parse_limits("11..11").text() == "11.000 ±0.000"
+  expect parse_limits(each("0..0.5", "0..+.5", "-0..0.5000")).text() == "0.250 ±0.250"
+  expect parse_limits(".5..2.").text() == "1.250 ±0.750"
+}
+
+test "limits whose middle is half a micrometer don't move" {
+  expect parse_limits("10..10.005").text() == "10.002 +0.003/-0.002"
+  expect parse_limits("0..0.001").text() == "0.000 +0.001/0.000"
+}
+
+test "limits may be as large as any other length" {
+  most = millimeters(Int.max_value())
+  expect parse_limits("{most}..{most}").text() == "{most} ±0.000"
+  expect parse_limits("0..{most}").range() == Range { low: 0, high: Int.max_value() }
+  expect parse_limits("0..9223372036854775.808") fails :bad_length
+}
+
+test "limits that are unclear or out of order are refused" {
+  expect parse_limits(each("1...5", "0...5", "1....5", "...5", "1...")) fails :three_dots
+  expect parse_limits(each("..5", "1..", "..")) fails :missing_limit
+  expect parse_limits(each("?..5", "1..?", "?..?")) fails :unknown_limit
+  expect parse_limits(each("-0.001..5", "-2..-1")) fails :negative_low
+  expect parse_limits(each("5..4.999", "0..-0.001")) fails :high_below_low
+  expect parse_limits(
+    each("1..2..3", "1..2mm", "1..2±1", "1.0005..2", "1..2.0005")
+  ) fails :bad_length
+}
+
+test "any two limits are read exactly, or refused" (low: Int, high: Int) {
+  text = "{model.millimeters(low)}..{model.millimeters(high)}"
+  if 0 <= low <= high {
+    expect parse_limits(text).range() == Range { low, high }
+  } else {
+    expect parse_limits(text) fails _
+  }
+}
