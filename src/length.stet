@@ -106,6 +106,11 @@ pub fn parse_length(text: Str) -> Int {
   length.units
 }
 
+pub fn is_tolerance(text: Str) -> Bool {
+  _ = parse_deviations(text) catch _ { return false }
+  true
+}
+
 // Returns the upper deviation and then the lower one.
 fn parse_deviations(text: Str) -> (Int, Int) {
   for prefix in ["±", "+-", "+/-"] {

@@ -12,10 +12,13 @@ table Keyword | form: Str {
   part        | "part TITLE"
   surfaces    | "surfaces NAME NAME ..."
   faces       | "faces left|right NAME ..."
-  stock       | "stock SURFACE from DATUM SIZE TOLERANCE"
-  cut         | "cut OPERATION SURFACE from DATUM SIZE TOLERANCE [removing LEAST [to MOST]]"
-  need        | "need SURFACE to SURFACE SIZE TOLERANCE [as NAME]"
+  stock       | "stock SURFACE from DATUM (SIZE TOLERANCE | LOW..HIGH)"
+  cut         | "cut OPERATION SURFACE from DATUM (SIZE TOLERANCE | LOW..HIGH) [removing LEAST [to MOST]]"
+  need        | "need SURFACE to SURFACE (SIZE TOLERANCE | LOW..HIGH) [as NAME]"
 }
+
+// The two words, or the one, in which a line gives a size.
+type WrittenSize = toleranced(size: Str, tolerance: Str) | limits(Str)
 
 // What has been read so far.
 type Draft {
@@ -107,28 +110,48 @@ fn Draft.read_line(edit self, line: Str) {
     (:faces, [side, _, ..]) if Direction.from_name(side) is some(direction) => {
       for name in words[2..] { @add_facing(name, direction) }
     }
-    (:stock, [surface, "from", datum, size, tolerance]) => {
-      @add_step(:stock, surface, datum, size, tolerance)
+    (:stock, [surface, "from", datum, ..]) if split_size(words[4..]) is some((size, [])) => {
+      @add_step(:stock, surface, datum, size)
     }
-    (:cut, [operation, surface, "from", datum, size, tolerance]) => {
-      @add_step(:cut(operation), surface, datum, size, tolerance)
+    (:cut, [operation, surface, "from", datum, ..]) => match split_size(words[5..]) {
+      some((size, [])) => @add_step(:cut(operation), surface, datum, size)
+      some((size, rest)) if rest[0] == "removing" => {
+        @add_step(:cut(operation), surface, datum, size)
+        @add_removal(surface, rest[1..])
+      }
+      else => fail misshapen(keyword)
     }
-    (:cut, [operation, surface, "from", datum, size, tolerance, "removing", ..]) => {
-      @add_step(:cut(operation), surface, datum, size, tolerance)
-      @add_removal(surface, words[8..])
-    }
-    (:need, [one, "to", other, size, tolerance]) => {
-      @add_need("", one, other, length.parse_dimension(size, tolerance))
-    }
-    // Without the `as`, the unit in "±5 um" would be read as a name, and 5 mm would be allowed.
-    (:need, [one, "to", other, size, tolerance, "as", _, ..]) => {
-      @add_need(words[7..].join(" "), one, other, length.parse_dimension(size, tolerance))
+    (:need, [one, "to", other, ..]) => match split_size(words[4..]) {
+      some((size, [])) => @add_need("", one, other, size.dimension())
+      // Without the `as`, the unit in "±5 um" would be read as a name, and 5 mm would be allowed.
+      some((size, rest)) if rest is ["as", _, ..] => {
+        @add_need(rest[1..].join(" "), one, other, size.dimension())
+      }
+      else => fail misshapen(keyword)
     }
     else => fail misshapen(keyword)
   }
 }
 
 fn misshapen(keyword: Keyword) -> Mistake { Mistake { message: "expected `{keyword.form}`" } }
+
+// Returns the size that `words` begin with and the words after it, or none if there are too few.
+fn split_size(words: [Str]) -> (WrittenSize, [Str])? {
+  first = try words.first()
+  if not first.contains("..") { return (:toleranced(first, try words.get(1)), words[2..]) }
+  if words.get(1) is some(next) and length.is_tolerance(next) {
+    fail Mistake { message: "a tolerance can't follow LOW..HIGH, since the limits already give it" }
+  }
+
+  (:limits(first), words[1..])
+}
+
+fn WrittenSize.dimension(self) -> length.Dimension {
+  match self {
+    :toleranced(size, tolerance) => length.parse_dimension(size, tolerance)
+    :limits(limits) => length.parse_limits(limits)
+  }
+}
 
 fn is_line_break(char: Char) -> Bool {
   char is '\r' | '\u{b}' | '\u{c}' | '\u{85}' | '\u{2028}' | '\u{2029}'
@@ -167,14 +190,11 @@ fn Draft.add_step(
   take source: Source,
   surface_name: Str,
   datum_name: Str,
-  size: Str,
-  tolerance: Str,
+  size: WrittenSize,
 ) {
-  is_unknown = size == "?"
-  dimension = if is_unknown {
-    length.parse_stand_in(tolerance)
-  } else {
-    length.parse_dimension(size, tolerance)
+  (dimension, is_unknown) = match size {
+    :toleranced("?", tolerance) => (length.parse_stand_in(tolerance), true)
+    else => (size.dimension(), false)
   }
 
   surface = @find_surface(surface_name)

@@ -61,8 +61,11 @@ fn complaint(lines: Str) -> Text {
   "accepted"
 }
 
-const cut_form =
-  "expected `cut OPERATION SURFACE from DATUM SIZE TOLERANCE [removing LEAST [to MOST]]`"
+const stock_form = "expected `stock SURFACE from DATUM (SIZE TOLERANCE | LOW..HIGH)`"
+const need_form = "expected `need SURFACE to SURFACE (SIZE TOLERANCE | LOW..HIGH) [as NAME]`"
+
+const cut_form = "expected `cut OPERATION SURFACE from DATUM (SIZE TOLERANCE | LOW..HIGH) "
+  + "[removing LEAST [to MOST]]`"
 
 test "a line of the wrong shape is refused, with its number" {
   expect complaint("drill a")
@@ -70,7 +73,7 @@ test "a line of the wrong shape is refused, with its number" {
   expect complaint(each("cut a from b 1 ±1", "cut 10 a from b 1 ±1 ±2", "cut 10 a from b 1"))
     == cut_form
   expect complaint(each("\n\nneed a b 1 ±1", "need a to b 1 ±5 um", "need a to b 1 ±1 as"))
-    == "expected `need SURFACE to SURFACE SIZE TOLERANCE [as NAME]`"
+    == need_form
   expect complaint("need a to b 1 ±0.0001") == length.Problem.bad_length.message
   expect complaint("part \u{1b}[2J") == "the line has a control character"
   expect complaint("part one\npart two") == "the part already has a title"
@@ -122,8 +125,7 @@ test "a removal needs a side above it, and amounts that are in order" {
   expect complaint(cut + each("", " 1 to", " 1 2", " 1 to 2 um")) == cut_form
   expect complaint("faces left b\ncut 10 a from b 1 ±1 removing 1")
     == "`removing` needs a `faces` line above, to say which way `a` looks"
-  expect complaint("faces left a\nstock a from b 1 ±1 removing 1")
-    == "expected `stock SURFACE from DATUM SIZE TOLERANCE`"
+  expect complaint("faces left a\nstock a from b 1 ±1 removing 1") == stock_form
 }
 
 test "a removal may be exactly zero, but doesn't take the place of a need" {
@@ -131,6 +133,59 @@ test "a removal may be exactly zero, but doesn't take the place of a need" {
   expect parse(cut + "need a to b 1 ±1").removals
     == [Removal { cut: 0, faces: :left, least: 0, most: 0 }]
   expect parse(cut) fails Error { line: none, .. }
+}
+
+test "limits read as their middle and tolerance do, whatever follows them" {
+  start = "surfaces a b c\nfaces left a\nneed a to c 1 ±1\n"
+  line = each(
+    "stock a from b SIZE",
+    "cut 10 a from b SIZE// 1...5",
+    "cut 10 a from b SIZE removing 0.1",
+    "cut 10 a from b SIZE removing 0.1 to 0.2",
+    "need b to a SIZE",
+    "need a to b SIZE as as",
+    "need a to b SIZE as ±1 fit",
+  )
+  expect parse(start + line.replace("SIZE", "9.98..10.02"))
+    == parse(start + line.replace("SIZE", "10 ±0.02"))
+}
+
+test "two dots only mean limits in a size" {
+  plan = parse("surfaces 1..2 ...\ncut 3..4 ... from 1..2 5 ±1\nneed 1..2 to ... 4..6 as 7..8")
+  expect plan.surfaces == ["1..2", "..."] and plan.needs[0].name == "7..8"
+  expect plan.steps[0].source == :cut("3..4")
+  expect plan.steps[0].dimension == plan.needs[0].dimension
+  expect complaint("faces left a\ncut 10 a from b 1..2 removing 0.1..0.2")
+    == length.Problem.bad_length.message
+}
+
+test "a mistake in a line's limits is named" {
+  start = each("stock a from b", "cut 10 a from b", "need a to b")
+  expect complaint("{start} -1..2") == length.Problem.negative_low.message
+  expect complaint("{start} 2..1") == length.Problem.high_below_low.message
+  expect complaint("{start} 1..") == length.Problem.missing_limit.message
+  expect complaint("{start} ?..2") == length.Problem.unknown_limit.message
+  expect complaint("{start} 1...5") == length.Problem.three_dots.message
+}
+
+test "limits can't have a tolerance as well" {
+  tolerance = each("±0.1", "+-0.1", "+/-0.1", "0/-0.1")
+  expect complaint(
+    each(
+      "stock a from b 1..2 {tolerance}",
+      "cut 10 a from b 1..2 {tolerance}",
+      "faces left a\ncut 10 a from b 1..2 {tolerance} removing 1",
+      "need a to b 1..2 {tolerance}",
+      "need a to b 1..2 {tolerance} as fit",
+    )
+  ) == "a tolerance can't follow LOW..HIGH, since the limits already give it"
+}
+
+test "a misshapen line with limits is shown its form" {
+  expect complaint("stock a from b {each("", "1..2 um", "1..2 removing 1")}") == stock_form
+  expect complaint("need a to b {each("", "1..2 um", "1..2 as", "1 .. 2")}") == need_form
+  expect complaint("cut 10 a from b 1..2 {each("um", "as fit", "removing", "removing 1 to")}")
+    == cut_form
 }
 
 test "a plan that asks for nothing is refused" {
