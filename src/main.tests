@@ -823,3 +823,45 @@ test "limits with no whole middle are judged to the micrometer" with scenarios {
     expect run_command("check -", input: "{start} 10.001..10.005").stdout.contains("0.001 short.")
   })
 }
+
+// `check` and `draw` say the same of the limits as of the sizes that are shown for them. The sizes
+// that are found, and the refusals, are also those of the plan that the limits were taken from.
+fn expect_limits_change_nothing(plan: Plan, wants_limits: [Bool]) {
+  text = samples.text_of(plan, wants_limits)
+  shown = samples.text_of(samples.as_shown(plan, wants_limits))
+  for command in ["check -", "draw -"] {
+    expect run_command(command, input: text) == run_command(command, input: shown)
+  }
+
+  var expected = run_command("solve -", input: samples.text_of(plan))
+  if expected.exit_code != 2 {
+    written = text.lines()
+    solved = expected.stdout.lines()
+    expected.stdout = List
+      .filled_by(written.size, at => if written[at].has('?') { solved[at] } else { written[at] })
+      .join("\n")
+  }
+
+  expect run_command("solve -", input: text) == expected
+}
+
+test "writing sizes as their limits changes no verdict, found size or refusal" (
+  sketch: samples.Sketch,
+  tangle: samples.Tangle,
+  wants_limits: [Bool; 19],
+  is_unknown: [Bool; 16],
+) with scenarios {
+  var plan = sketch.machinable_plan()
+  with_tool(() => {
+    expect_limits_change_nothing(tangle.plan(), wants_limits)
+    expect_limits_change_nothing(plan, wants_limits)
+
+    // A size is only left unknown if it can then be found.
+    for at in 0..plan.steps.size {
+      plan.steps[at].is_unknown = is_unknown[at]
+      _ = sizing.solve(plan) catch _ { plan.steps[at].is_unknown = false }
+    }
+
+    expect_limits_change_nothing(plan, wants_limits)
+  })
+}

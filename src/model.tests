@@ -113,6 +113,18 @@ pub fn size(dimension: Dimension) -> Text {
   "{millimeters(dimension.nominal)} {tolerance(dimension)}"
 }
 
+// The size that's shown for two limits. They close in on it a micrometer at a time, the high one
+// first.
+pub fn middle(limits: Range) -> Dimension {
+  var low = limits.low, high = limits.high
+  while low < high {
+    high -= 1
+    if low < high { low += 1 }
+  }
+
+  Dimension { nominal: Int(low), upper: Int(limits.high - low), lower: Int(limits.low - low) }
+}
+
 pub fn range(lengths: Range) -> Text { "{millimeters(lengths.low)} to {millimeters(lengths.high)}" }
 
 pub fn allowed(requirement: Requirement) -> Text {

@@ -200,8 +200,9 @@ pub fn without_step(take plan: Plan, at: Int) -> Plan {
   plan
 }
 
-// Writes a plan as a planner would.
-pub fn text_of(plan: Plan) -> Text {
+// Writes a plan as a planner would. `wants_limits` picks the steps, and then the needs, that are
+// written as LOW..HIGH if they can be.
+pub fn text_of(plan: Plan, wants_limits: [Bool] = []) -> Text {
   names = plan.surfaces
   var lines: List<Text> = ["part {plan.title}", "surfaces {names.join(" ")}"]
   for surface, facing in plan.facings {
@@ -213,7 +214,7 @@ pub fn text_of(plan: Plan) -> Text {
     size: Text = if step.is_unknown {
       "? {model.tolerance(step.dimension)}"
     } else {
-      model.size(step.dimension)
+      size_text(step.dimension, wants_limits.get(at) == true)
     }
 
     lines.push(
@@ -221,12 +222,41 @@ pub fn text_of(plan: Plan) -> Text {
     )
   }
 
-  for need in plan.needs {
+  for at, need in plan.needs {
+    size = size_text(need.dimension, wants_limits.get(plan.steps.size + at) == true)
     name: Text = if need.name.is_empty() { "" } else { " as {need.name}" }
-    lines.push("need {names[need.left]} to {names[need.right]} {model.size(need.dimension)}{name}")
+    lines.push("need {names[need.left]} to {names[need.right]} {size}{name}")
   }
 
   lines.join("\n")
+}
+
+fn size_text(dimension: Dimension, wants_limits: Bool) -> Text {
+  Range { low, high } = dimension.range()
+  if not wants_limits or low < 0 { return model.size(dimension) }
+  "{model.millimeters(low)}..{model.millimeters(high)}"
+}
+
+// Returns the plan with the sizes that are shown for the limits that `text_of` writes.
+pub fn as_shown(take plan: Plan, wants_limits: [Bool]) -> Plan {
+  for at in 0..plan.steps.size {
+    if plan.steps[at].is_unknown { continue }
+    plan.steps[at].dimension = shown(plan.steps[at].dimension, wants_limits[at])
+  }
+
+  for at in 0..plan.needs.size {
+    plan.needs[at].dimension = shown(plan.needs[at].dimension, wants_limits[plan.steps.size + at])
+  }
+
+  plan
+}
+
+fn shown(dimension: Dimension, wants_limits: Bool) -> Dimension {
+  if wants_limits and dimension.range().low >= 0 {
+    model.middle(dimension.range())
+  } else {
+    dimension
+  }
 }
 
 fn removal_text(plan: Plan, at: Int) -> Text {

@@ -84,6 +84,16 @@ sed -E '/^(stock|cut)/s/ [0-9.]+ \+-/ ? +-/' shaved.plan > unknown.plan
 timeout 20 "$PROGRAM" solve unknown.plan > solved.plan
 sed '/^stock/s/2010/2010.000/' shaved.plan | cmp - solved.plan
 
+# The same plan again, with every size written as its limits.
+awk '/\+-/ {
+  at = $1 == "cut" ? 6 : 5
+  $at = sprintf("%.3f..%.3f", $at - 0.001, $at + 0.001)
+  $(at + 1) = ""
+} 1' shaved.plan > limits.plan
+mv report shaved.report
+check limits.plan 0
+cmp report shaved.report
+
 # Every chain has two sizes to be found, and none is fixed until the last need.
 awk 'BEGIN {
   n = 100000
