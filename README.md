@@ -44,6 +44,23 @@ its first cut, and operation 30 cut that away. So the errors of all three cuts a
 | EXCEEDS | A part could be outside the limits though each cut is in tolerance. |
 | NO CHAIN | Nothing ties the two surfaces together. A cut or a `stock` line is missing. |
 
+## Sizes as limits
+
+On a `stock`, `cut` or `need` line, one word, `LOW..HIGH`, may stand in place of both the size and its
+tolerance. The two limits may be equal, and a plan may mix both forms.
+
+    surfaces a b
+    faces right b
+    stock b from a 10.2..11
+    cut 20 b from a 9.98..10.02 removing 0.1
+    need a to b 9.95..10.05 as length
+
+The report and the picture show limits as their middle, with an equal tolerance each way, so that cut
+reads `10.000` and `±0.020`. `solve` prints them as they were written.
+
+Limits are never rounded. If their middle falls between two micrometers, the shorter is shown, and the
+tolerance makes up for it: `10..10.005` reads `10.002` and `+0.003/-0.002`.
+
 ## Sides and removals
 
 `faces left NAME ...` and `faces right NAME ...` say which way surfaces look, away from their metal. A
@@ -107,7 +124,8 @@ picture or sizes. These are looked for in order.
 
 1. **A mistake in a line,** such as a `stock`, `cut` or `need` whose upper limit is below zero.
    `5 -6/-7` is refused, and `0 ±0.01` is fine. A removal is refused if its LEAST is negative, its
-   MOST is below that, or its surface has no side yet.
+   MOST is below that, or its surface has no side yet. `LOW..HIGH` is refused if LOW is negative, HIGH
+   is below it, either is missing or is `?`, it has three dots in a row, or a tolerance follows it.
 2. **A `?` with no size.** The first is refused that the aims leave open, or that comes out as a size
    which couldn't be written there, such as a negative one.
 3. **A cut that may find no metal.** A cut's *shift* is how far it moves its surface to the right. A cut
@@ -165,6 +183,11 @@ out of tolerance though its requirement passes.
 - When a command finishes its work, it exits with 0 if every requirement passes, and with 1 if
   not. If it fails, it exits with neither. (`--help` checks nothing, and exits with 0.)
 
+Two limits are accepted just when LOW isn't negative and HIGH isn't below it. The size and tolerance
+that they become allow exactly the lengths from LOW to HIGH. The tolerance is equal each way, or a
+micrometer more above if the limits are an odd number apart. Reading the two numbers from the line is
+only tested.
+
 For the sizes to be found, the aims are [stated of the same model](src/aims.stet).
 
 - If sizes are found, they meet every aim that isn't skipped, to the micrometer, and nothing else in
@@ -197,6 +220,8 @@ micrometers of the worst case. They compare what's printed with [plain algebra](
 
 - **Reading a plan.** A generated plan reads back as it was written, and examples cover the refusals
   and exit codes 2 and 3.
+- **Plans with limits.** `check` and `draw` say the same of one as of the sizes and tolerances that are
+  shown for it, and `solve` finds the same sizes.
 - **A refusal's message,** word for word, on plans whose versions overlap, touch or pass each other by
   single micrometers.
 - **Which `?` is refused,** and with what value, against [elimination](src/sizing.tests) with one
