@@ -150,60 +150,71 @@ Some faults aren't caught, so a plan can have them and still pass:
 
 ## What's proved
 
-These hold for every plan, once it has been read. They're proved against
-[a model of the machining](src/machining.stet), in which each cut lands at its actual size from
-wherever its datum is at that moment.
+The proofs cover every plan, from when it has been read until its answers are written out. Reading the
+plan, and writing the report, the messages and the SVG, are [only tested](#whats-only-tested), except
+where this section says otherwise.
 
-The model takes it that every cut finds metal, and lands on the side of its datum that the list gives.
-The refusals above check that only in part. With a fault that they don't catch, a real part can be
-out of tolerance though its requirement passes.
+They're about [a model of the machining](src/machining.stet). It takes it that every cut finds metal,
+that its datum is still on the part, and that it lands on the side of its datum that the list gives.
+[The refusals](#plans-that-are-refused) check that only in part. With a fault that they don't catch, a
+real part can be out of tolerance though its requirement passes.
 
-- A plan that gets a report or a picture has no surface that could shift both ways, on one part or on
-  two that are made in tolerance. No cut with a shift could move a surface the way it faces. Nor does a
-  needed surface always lie left of its neighbor.
-- A plan is refused for a shift or for its order only if it has that fault, and the fault that's found
-  is the first, with shifts before order.
-- A refused cut's least and most shift are exact, and the steps that are found add up to the shift on
-  every part. An earlier cut is found just when one could have gone the other way. For the order, the
-  step that's found is the last to place either surface. Putting these into words and line numbers is
-  only tested.
-- Every need and removal is judged. If one passes, every part whose steps are all in tolerance meets
-  it. If it exceeds, there is such a part that doesn't.
-- The worst case is exact: no such part is outside it, and one reaches each end.
-- The verdict is NO CHAIN just when the two ends trace back to two surfaces of the blank that no
-  `stock` lines tie together. The chain then ends on those two.
-- A connected chain's steps add up to the finished dimension or the removal on every part, and none is
+Below, a *part* is one on which every step, whether a `stock` line or a cut, is within its tolerance.
+
+**Verdicts**
+
+- Every need and removal is judged. If it passes, every part meets it. If it exceeds, some part doesn't.
+- It's NO CHAIN just when its two ends trace back to two surfaces of the blank that no `stock` lines tie
+  together. The chain then ends on those two.
+- Any other chain's steps add up to the finished dimension or the removal on every part, and no step is
   in it twice.
-- Each cut is recorded against the version of its datum that existed at the time.
+- Each cut is measured from the version of its datum that existed at the time.
+- The worst case is exact: no part is outside it, and some part reaches each end.
+- The amounts short and long are those of the shortest and the longest part.
 - The amount to spare is the distance to the nearer limit. Any one step can be loosened by that much
-  each way, and every part still meets that requirement. Others that use the step may not.
-- The amounts short and long are those of the shortest and longest parts that can be made in
-  tolerance. The sentence under a PASS or an EXCEEDS puts each amount with its own word.
-- The word PASS is chosen for a passing verdict and no other.
-- When a command finishes its work, it exits with 0 if every requirement passes, and with 1 if
-  not. If it fails, it exits with neither. (`--help` checks nothing, and exits with 0.)
+  each way, and that requirement is still met. But check the plan again, since another requirement may
+  then exceed, or a cut may find no metal.
+- The word PASS is chosen for a passing verdict and no other. The sentence that says "to spare",
+  "short" or "long" has the right amount with each word.
+- `check`, `draw` and `solve` exit with 0 only if every requirement passes, and with 1 only if some
+  doesn't. A refused plan or an output that can't be written gives neither. (`--help` checks nothing,
+  and exits with 0.)
 
-Two limits are accepted just when LOW isn't negative and HIGH isn't below it. The size and tolerance
-that they become allow exactly the lengths from LOW to HIGH. The tolerance is equal each way, or a
-micrometer more above if the limits are an odd number apart. Reading the two numbers from the line is
-only tested.
+**Refusals**
 
-For the sizes to be found, the aims are [stated of the same model](src/aims.stet).
+- A plan that has [fault 3 or 4](#plans-that-are-refused), a cut that may find no metal or surfaces out
+  of order, gets no report, picture or sizes. No plan is refused for one of these unless it has it.
+- The refusal is for the first cut that may find no metal. If there's none, it's for the first
+  surface in the list that's out of order, at the last step to place that surface or its neighbor.
+- A refused cut's least and most shift are exact, and the steps that are listed add up to the shift. An
+  earlier cut is named just when one could have moved the surface the other way.
 
-- If sizes are found, they meet every aim that isn't skipped, to the micrometer, and nothing else in
-  the plan changes. No plan is judged while it still has a `?`.
-- A plan with no `?` is never refused for one. That a `?` is refused just when it should be is only
-  tested, as is the text that `solve` prints.
+**Sizes as limits**
 
-For the picture, the proofs stop at the list of arrows and at a few sizes, before any SVG is written.
+- Once its two numbers are read, `LOW..HIGH` is accepted just when LOW isn't negative and HIGH isn't
+  below it.
+- The size and tolerance that it becomes allow exactly the lengths from LOW to HIGH. The tolerance is
+  equal each way, or a micrometer more above if the limits are an odd number of micrometers apart.
 
-- The plan has one arrow for each step, from the version it was measured from to the one it made. It's
-  marked for red just when it's in a chain that exceeds. Arrows that touch are on different rows,
-  with the earlier step above.
-- A requirement's arrows lead from one of its ends to the other, marked with its verdict. There's a gap
-  just when the chain is broken. Arrows on the same row share at most an end.
-- Given a width for each label, the surface lines are spaced to fit them all. Given the sizes of a
-  card's figure and notes, the card is big enough for them. Working out those sizes is only tested.
+**Found sizes**
+
+- If sizes are found, they meet [every aim](src/aims.stet) that isn't skipped, to the micrometer. No
+  written size or tolerance changes.
+- No plan is judged while it still has a `?`.
+- A plan with no `?` is never refused for one. That a `?` is refused only when it should be, and that
+  the right one is named, is only tested.
+
+**The picture**
+
+These are about which arrows there are and how much room is left. What their labels say is only tested.
+
+- The plan's card has one arrow for each step, from the version that it was measured from to the one
+  that it made. It's marked for red just when it's in a chain that exceeds. Arrows that touch are on
+  different rows, with the earlier step above.
+- On a requirement's card, the chain's arrows join one end to the other, marked with the verdict.
+  There's a gap just when the chain is broken. Arrows on the same row share at most an end.
+- The surface lines are far enough apart for the labels, and each card is big enough for its figure and
+  notes, provided that those were measured rightly. Measuring them is only tested.
 
 ## What's checked at run time
 
@@ -236,6 +247,7 @@ micrometers of the worst case. They compare what's printed with [plain algebra](
 - **The picture's layout.** On the whole page, no text, label or arrow covers another or leaves its
   card. Widths of text are estimated, with extra room for symbols and alphabets that the font may
   lack. The tests don't run a browser.
-- **Saving.** A picture is never left half written, or saved over the plan that it was drawn from.
+- **Saving.** A picture is never left half written, or saved over the plan that it was drawn from. A plan
+  that's changed on its way in, as by piping `solve` into `draw`, isn't protected.
 - **Size.** A plan of 100,000 cuts takes about a second, however long its shifts' chains are. So
   does finding 100,000 sizes whose requirements have short chains.
