@@ -68,3 +68,47 @@ The worst comes first.
 
 Two more gaps behave as README.md says, and the owner has already accepted them: a loose surface can
 hide a reversal of the two beside it, and a skipped aim can fail where a compromise would pass.
+
+## 2027-01-09, a second look, at 03ec701
+
+**No bug was found.** This review looked where the one above didn't. That one's six gaps are still open.
+
+### What was tried
+- 1,000 random pictures, measured in Chromium, with removals, broken chains, and names in Hebrew,
+  Arabic, Cyrillic, emoji and markup. No text was covered or left its card. Each requirement's rows and
+  notes, and the plan's red arrows, agreed with the report. A sweep of characters found none wider than
+  the room that's left for it. There was no Chinese or Japanese font, so those were drawn as boxes.
+- 20,000 copies of the two examples with lines or words dropped, repeated, swapped or made extreme.
+  Nothing panicked, the three commands agreed, and a solved plan gave the same report and picture.
+- Every control, format and space character in a title, other encodings and line ends, and about 40
+  ways that a drawing or a spreadsheet might write a size. None was misread.
+- Saving through linked folders, `..` and `/dev/fd`, with odd file names, with a write that fails
+  partway, and 40 times at once. The plan was lost only in the first review's gap 1, or if it was changed
+  on its way in, or as in gap 2 below.
+- Large plans of other shapes: 100,000 cuts from one datum, or as many stock lines, removals or needs,
+  and names of a million letters. The slowest took 2.2 s.
+
+### More gaps for the owner to decide
+Neither is a bug, but each was run, and could hurt a user.
+
+1. **A wrong side makes `solve` order a bar that's shorter than the part.** Here `b` should face right.
+   `solve` gives a bar of 39.390 for a part of 40.000, and exits with 0. The same lines would be right
+   for the far wall of a groove, so they can't just be refused. But no side is shown in the report or
+   the picture, and README.md doesn't list this among the faults that aren't caught. Should the picture
+   mark the side that each surface faces?
+
+       surfaces a b
+       faces left a b
+       stock b from a ? ±0.1
+       cut 10 b from a ? ±0.01 removing 0.5
+       need a to b 40 ±0.05
+
+2. **`chains solve p.plan > p.plan` empties the plan,** and then says that it has no `need` line. The
+   shell does that before the program starts. But `solve` has no `-o`, so it's the obvious way to keep
+   the sizes. Should `solve` be able to save them?
+
+### Two refusals that are right, but hard to act on
+- After `stock b from a …` and `stock d from c …`, the line `stock c from b …` is told that `c` can only
+  come after `from`. Turned round, it's told the same of `b`. What works is to move it up a line.
+- A no-break space, as may be pasted from a drawing, doesn't separate words. With one before its `±`,
+  `need a to b 10 ±0.05` looks right, and is only told the form that it seems to have already.
