@@ -1,10 +1,7 @@
 # Notes
 
 ## Open questions about the spec
-- **How should limits be shown if they're an odd number of micrometers apart?** Their middle is
-  then half a micrometer, which no plan can give, and an equal tolerance about a whole one would move
-  a limit, against rules 1 and 3. So the limits are kept, the size is the shorter of the two nearest
-  micrometers, and the tolerance is uneven by one: `10..10.005` reads `10.002` and `+0.003/-0.002`.
+None.
 
 ## Rules that must always hold
 1. If a requirement is shown as passing, no part whose cuts are all in tolerance can break it.
