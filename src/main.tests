@@ -126,6 +126,41 @@ test "however a plan is given, draw saves over any file but that plan" (sketch: 
   })
 }
 
+const not_a_picture = "--out would overwrite a file that isn't empty and doesn't begin with <svg"
+
+test "draw won't overwrite another plan" with scenarios {
+  part = "surfaces a b\ncut 10 b from a 10 ±0.01\nneed a to b 10 ±0.05\n"
+  report = """
+    Untitled part
+    Sizes are in millimeters.
+
+    PASS: a to b
+      + op 10  b v1 from a v0  10.000  ±0.010
+      worst case  9.990 to 10.010
+      allowed     9.950 to 10.050
+      It has 0.040 to spare.
+
+    1 requirement: 1 passing, 0 exceeding, 0 with no chain.
+
+    """
+  with_tool(() => {
+    write_file("part.plan", part)
+    write_file("other.plan", "surfaces a b\ncut 10 b from a 20 ±0.02\nneed a to b 20 ±0.05\n")
+    result = run_command("draw other.plan -o part.plan")
+    expect run_command("check part.plan") == CommandResult { exit_code: 0, stdout: report }
+    expect result == refusal(not_a_picture)
+  })
+}
+
+test "draw won't overwrite a plan that comes to it by way of solve" with scenarios {
+  with_tool(() => {
+    write_file("part.plan", abutment_plan)
+    result = run_command("draw - -o part.plan", input: run_command("solve part.plan").stdout)
+    expect read_file("part.plan") == abutment_plan
+    expect result == refusal(not_a_picture)
+  })
+}
+
 test "a bad plan leaves the last picture as it was" with scenarios {
   with_tool(() => {
     _ = run_command("draw screw -o out.svg")
