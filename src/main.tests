@@ -1,5 +1,8 @@
 // These tests run the real main on a simulated machine.
-import server/scenarios { CommandResult, check_all_or_nothing, read_file, run_command, write_file }
+import file_details
+import server/scenarios {
+  CommandResult, check_all_or_nothing, read_file, read_file_bytes, run_command, write_file,
+}
 import ./length
 import ./model
 import ./samples
@@ -105,7 +108,7 @@ test "draw won't overwrite a plan that comes by standard input" with scenarios {
   })
 }
 
-test "however a plan is given, draw saves over any file but that plan" (sketch: samples.Sketch)
+test "however a plan is given, draw saves over a picture but not that plan" (sketch: samples.Sketch)
     with scenarios {
   text = samples.text_of(sketch.machinable_plan())
   with_tool(() => {
@@ -116,7 +119,7 @@ test "however a plan is given, draw saves over any file but that plan" (sketch: 
       expect result == refusal("--out would overwrite the plan")
 
       picture = run_command("draw {source}", input: text)
-      for earlier in ["", picture.stdout[..], "x".repeat(text.size)] {
+      for earlier in ["", picture.stdout[..], "<svg".pad_end(text.size, 'x')] {
         write_file("out", earlier)
         expect run_command("draw {source} -o out", input: text)
           == CommandResult { exit_code: picture.exit_code }
@@ -158,6 +161,54 @@ test "draw won't overwrite a plan that comes to it by way of solve" with scenari
     result = run_command("draw - -o part.plan", input: run_command("solve part.plan").stdout)
     expect read_file("part.plan") == abutment_plan
     expect result == refusal(not_a_picture)
+  })
+}
+
+// Only `picture` begins as a picture does.
+table Opening | text: Str {
+  nothing     | ""
+  picture     | "<svg"
+  cut_off     | "<sv"
+  capitals    | "<SVG"
+  indented    | " <svg"
+  marked      | "\u{feff}<svg"
+  declared    | "<?xml version='1.0'?><svg"
+  plan        | "// <svg\nsurfaces a b\n"
+}
+
+test "whatever a file holds, draw replaces it just if it's empty or a picture" (
+  opening: Opening,
+  rest: List<u8>,
+) with scenarios {
+  with_tool(() => {
+    picture = run_command("draw spacer").stdout
+    for earlier in [concat([opening.text]), concat([opening.text, rest])] {
+      write_file("out", earlier)
+      result = run_command("draw spacer -o out")
+      if earlier.is_empty() or earlier.starts_with("<svg") {
+        expect result == CommandResult {} and read_file("out") == picture
+      } else {
+        expect read_file_bytes("out") == earlier
+        expect result == refusal(not_a_picture)
+      }
+    }
+  })
+}
+
+test "a file that draw can't read is left alone, and gives 3" with scenarios {
+  with_tool(() => {
+    write_file("out", abutment_plan)
+    scenarios.main_host().edit_disk(disk => {
+      with FileControl, FileInfo, Fs, Disk = edit disk { file_details.chmod("out", 0o200) }
+    })
+
+    result = run_command("draw spacer -o out")
+    scenarios.main_host().edit_disk(disk => {
+      with FileControl, FileInfo, Fs, Disk = edit disk { file_details.chmod("out", 0o600) }
+    })
+
+    expect read_file("out") == abutment_plan
+    expect result == CommandResult { exit_code: 3, stderr: "chains: \"out\": access is denied\n" }
   })
 }
 

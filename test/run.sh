@@ -52,6 +52,22 @@ for target in spacer.plan soft hard; do
   done
 done
 
+# So does any other plan, by each of its names.
+sed 's/ 5 / 6 /' spacer.plan > other.plan
+for target in spacer.plan soft hard; do
+  expect_exit 2 "$PROGRAM" draw other.plan -o "$target"
+  expect_text err 'would overwrite'
+  cmp original "$target"
+done
+
+# A picture is saved through a link, whether that leads to nothing yet or to an earlier picture.
+ln -s picture.svg latest
+for plan in other.plan spacer.plan; do
+  expect_exit 1 "$PROGRAM" draw "$plan" -o latest
+  expect_exit 1 "$PROGRAM" draw "$plan"
+  cmp out picture.svg
+done
+
 # Looking for the plan mustn't read from a pipe or a stream that's meant for the picture.
 mkfifo pipe
 timeout 20 cat pipe > piped &
@@ -60,6 +76,18 @@ wait
 expect_exit 1 "$PROGRAM" draw - -o /dev/stdout < spacer.plan
 expect_text out '</svg>'
 cmp out piped
+expect_exit 1 "$PROGRAM" draw spacer.plan -o /dev/null
+
+# A standard stream that goes to a file is added to, whatever that file begins with.
+for stream in /dev/stdout /dev/stderr /dev/fd/1 /dev/fd/2 /proc/self/fd/1 /proc/self/fd/2; do
+  expect_exit 1 sh -c 'echo "<p>"; "$PROGRAM" draw spacer.plan -o $1 2>&1' sh "$stream"
+  { echo '<p>'; cat piped; } | cmp - out
+done
+
+# But a plan isn't taken for that stream, just because the stream goes there too.
+expect_exit 2 sh -c '"$PROGRAM" draw other.plan -o soft >> spacer.plan'
+expect_exit 2 sh -c 'cat spacer.plan | "$PROGRAM" draw - -o /dev/stdout >> spacer.plan'
+cmp original spacer.plan
 
 # A report that was lost mustn't look like a verdict.
 expect_exit 3 sh -c '"$PROGRAM" check spacer.plan > /dev/full'
