@@ -21,6 +21,7 @@ None.
     byte but the `?` of each size.
 12. A plan with `LOW..HIGH` gets the same verdicts, found sizes and refusals as with the sizes and
     tolerances that are shown for them.
+13. `draw` never saves over a plan.
 
 ## Other rules
 - Sizes count as well as tolerances, so a tight chain that's aimed at the wrong size doesn't pass.
@@ -53,5 +54,7 @@ None.
   A cut that isn't judged doesn't free its surface to turn back. If the surface has a side, the
   message ends with its `faces` line.
 - A plan with a mistake gives only the first mistake and its line, with no report or picture.
-- `draw` refuses to save over the plan that it's reading, or over an exact copy of it, even if the
-  plan comes by standard input. It protects no other plan, nor one that was edited on its way in.
+- `-o` is only looked at once the plan is accepted. An empty file is replaced even if it can't be read.
+- `-o` adds to standard output or error, even if that goes to a file, when it's named `/dev/stdout`,
+  `/dev/stderr`, or 1 or 2 in `/dev/fd` or `/proc/self/fd`. By any other name it counts as that file.
+- Even as a pipe or a stream, `-o` can't be the plan that's being read, or an exact copy of it.

@@ -18,6 +18,13 @@ no `-o`. `solve` prints the plan with [its unknown sizes](#finding-the-sizes) fi
 `-` is read from standard input. All three exit with 0 if every requirement passes, 1 if any doesn't
 (as for the bone screw), 2 for a bad plan or command line, and 3 if the output can't be written.
 
+`-o` replaces an ordinary file, also through a link, only if it's empty or begins with `<svg`. So it
+never saves over a plan. Any other file is left untouched: `draw` says that it `would overwrite` it and
+exits with 2, or with 3 if the file can't be read. New files, pipes and devices are just written to.
+
+**`chains solve p.plan > p.plan` empties the plan,** since the shell does that before `chains` starts.
+To keep the sizes, send them to another file.
+
 ## Writing a plan
 
     part Stepped pin                       // a title, which is optional
@@ -204,6 +211,11 @@ Below, a *part* is one on which every step, whether a `stock` line or a cut, is 
 - A plan with no `?` is never refused for one. That a `?` is refused only when it should be, and that
   the right one is named, is only tested.
 
+**Saving**
+
+- A file is only saved once it has passed the check for overwriting, and none is changed in any other
+  way. What the check lets through is only tested.
+
 **The picture**
 
 These are about which arrows there are and how much room is left. What their labels say is only tested.
@@ -247,7 +259,8 @@ micrometers of the worst case. They compare what's printed with [plain algebra](
 - **The picture's layout.** On the whole page, no text, label or arrow covers another or leaves its
   card. Widths of text are estimated, with extra room for symbols and alphabets that the font may
   lack. The tests don't run a browser.
-- **Saving.** A picture is never left half written, or saved over the plan that it was drawn from. A plan
-  that's changed on its way in, as by piping `solve` into `draw`, isn't protected.
+- **Saving.** A picture is never left half written, and replaces a file just if that's empty or begins
+  with `<svg`. The file is looked at just before the save, so one that another program writes in
+  between isn't protected.
 - **Size.** A plan of 100,000 cuts takes about a second, however long its shifts' chains are. So
   does finding 100,000 sizes whose requirements have short chains.

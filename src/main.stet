@@ -22,6 +22,21 @@ claim before verdict.analyze(plan) {
   every step in plan.steps { not step.is_unknown }
 }
 
+// A picture is only saved where it has just been found to lose nothing, and no file is changed in
+// any other way.
+claim before io.save_or_print(out, _) {
+  if out is some(path) { last may_write_to(path) returned true }
+}
+
+claim never uses files except [files.read, io.save_or_print]
+
+const picture_start = "<svg"
+
+// These are added to, and not replaced, even if the shell has sent them to a file.
+const standard_streams: List<Text> = [
+  "/dev/stdout", "/dev/stderr", "/dev/fd/1", "/dev/fd/2", "/proc/self/fd/1", "/proc/self/fd/2",
+]
+
 // Finds the chain of cuts behind each finished dimension of a machining plan.
 type Command =
   | check(plan: cli.FileOrDash)       // print each requirement's chain and verdict
@@ -73,10 +88,25 @@ fn refuse_to_overwrite(plan_path: Path?, plan_bytes: [u8], out: Path?) {
   output = out else return
   is_plan = is_the_plan(output, plan_path, plan_bytes) catch e { fail Failure.write_failed("{e}") }
   if is_plan { fail Failure.bad_input("--out would overwrite the plan") }
+
+  is_free = may_write_to(output) catch e { fail Failure.write_failed("{e}") }
+  if not is_free {
+    fail Failure.bad_input(
+      "--out would overwrite a file that isn't empty and doesn't begin with <svg"
+    )
+  }
 }
 
-// A pipe doesn't say which file it's fed from, so the plan is known by its bytes as well as its
-// name.
+// Whether writing there loses nothing but a picture. No plan begins as a picture does.
+fn may_write_to(path: Path) -> Bool {
+  if standard_streams.has(path.display()) { return true }
+  stat = io.stat(path) else return true
+  if stat.kind is not :file or stat.size == 0 { return true }
+  io.open(path).read_exact(0, picture_start.size) is some(start) and start == picture_start.bytes
+}
+
+// The plan can't even be a pipe or a stream for the picture. A pipe doesn't say which file it's fed
+// from, so the plan is known by its bytes as well as its name.
 fn is_the_plan(path: Path, plan_path: Path?, plan_bytes: [u8]) -> Bool {
   if plan_path is some(input) and io.is_same_file(input, path) { return true }
   stat = io.stat(path) else return false
@@ -99,8 +129,10 @@ fn run(command: Command) -> Bool {
     :draw(file, options) => {
       bytes = read_input(file.path())
       analysis = analyze_or_refuse(with_sizes_found(parse(bytes)))
-      refuse_to_overwrite(file.path(), bytes, options.out?.path())
-      write(options.out?.path(), chart.draw(analysis))
+      picture = chart.draw(analysis)
+      out = options.out?.path()
+      refuse_to_overwrite(file.path(), bytes, out)
+      write(out, picture)
       analysis.all_pass()
     }
     :solve(file) => {
