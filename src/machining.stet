@@ -167,6 +167,48 @@ pub spec fn is_in_order(plan: Plan, count: Int) -> Bool {
   }
 }
 
+// How far `one` lies past `other`, going in that direction.
+pub spec fn lead(steps: [Step], part: Part, one: End, other: End, direction: Direction) -> Int {
+  gap = position(steps, part, one.surface, one.time)
+    - position(steps, part, other.surface, other.time)
+  if direction is :right { gap } else { -gap }
+}
+
+pub spec fn outermost(plan: Plan, side: Direction) -> Int {
+  if side is :left { 0 } else { plan.surfaces.size - 1 }
+}
+
+// Whether the part has an end on that side, and `place` is beyond it on every part that's made in
+// tolerance. The end is taken as it is just before step `at`.
+pub spec fn is_beyond_end(plan: Plan, place: End, side: Direction, at: Int) -> Bool {
+  end = End { surface: outermost(plan, side), time: at }
+  end.surface >= 0
+    and plan.facings.get(end.surface)?.direction == side
+    and origin(plan.steps, place.surface, place.time) == origin(plan.steps, end.surface, end.time)
+    and every part: Part {
+      if is_in_tolerance(plan.steps, part) { lead(plan.steps, part, place, end, side) > 0 }
+    }
+}
+
+pub spec fn is_off_the_part(plan: Plan, place: End, at: Int) -> Bool {
+  is_beyond_end(plan, place, :left, at) or is_beyond_end(plan, place, :right, at)
+}
+
+// Whether step `at` is a cut whose datum, or what it makes, isn't on the part.
+pub spec fn misses_the_part(plan: Plan, at: Int) -> Bool {
+  step = plan.steps.get(at) else return false
+  step.source is :cut(_)
+    and (is_off_the_part(plan, End { surface: step.datum, time: at }, at)
+      or is_off_the_part(plan, End { surface: step.surface, time: at + 1 }, at))
+}
+
+// None of the first `time` steps misses the part.
+pub spec fn stays_on_the_part(plan: Plan, time: Int) -> Bool {
+  every at in 0..time { not misses_the_part(plan, at) }
+}
+
 pub spec fn is_machinable(plan: Plan) -> Bool {
-  finds_metal(plan, plan.steps.size) and is_in_order(plan, plan.surfaces.size)
+  finds_metal(plan, plan.steps.size)
+    and is_in_order(plan, plan.surfaces.size)
+    and stays_on_the_part(plan, plan.steps.size)
 }

@@ -342,6 +342,12 @@ test "a plan is refused just where plain algebra finds its first fault" (
   })
 }
 
+test "a cut is refused for missing the part just when plain algebra says so" (
+  tangle: samples.Tangle,
+) with scenarios {
+  with_tool(() => expect_the_models_refusals(tangle.plan_with_ends()))
+}
+
 // Returns what `check` complains of in these steps, which start on line 2.
 fn complaint(steps: Str) -> Text {
   result = run_command("check -", input: "surfaces a b c\n{steps}\nneed a to b 0 ±100")

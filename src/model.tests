@@ -204,7 +204,9 @@ pub fn summary(plan: Plan) -> Text {
 // Why a plan can't be machined, and the step whose line the message begins with.
 pub data Refusal { step: Int, message: Text }
 
-pub fn refusal(plan: Plan) -> Refusal? { shift_refusal(plan) else order_refusal(plan) }
+pub fn refusal(plan: Plan) -> Refusal? {
+  shift_refusal(plan) else order_refusal(plan) else miss_refusal(plan)
+}
 
 fn shift_refusal(plan: Plan) -> Refusal? {
   shifts = List.filled_by(plan.steps.size, at => {
@@ -269,4 +271,44 @@ fn order_refusal(plan: Plan) -> Refusal? {
   }
 
   none
+}
+
+fn miss_refusal(plan: Plan) -> Refusal? {
+  for at, step in plan.steps {
+    if step.source is :stock { continue }
+    reason = end_reason(plan, at) else continue
+    return Refusal { step: at, message: "line {step.line}: {step_name(plan, at)} {reason}" }
+  }
+
+  none
+}
+
+fn end_reason(plan: Plan, at: Int) -> Text? {
+  step = plan.steps[at]
+  name = plan.surfaces[step.surface]
+  if passed_end(plan, at, positions(plan, at)[step.datum]) is some(end) {
+    return "on `{name}` is measured from `{plan.surfaces[step.datum]}`, which lies beyond {end}, on every part"
+  }
+
+  end = try passed_end(plan, at, positions(plan, at + 1)[step.surface])
+  "puts `{name}` beyond {end}, on every part"
+}
+
+// Names the end that `place` is always beyond, once `time` steps are done.
+fn passed_end(plan: Plan, time: Int, place: Position) -> Text? {
+  places = positions(plan, time)
+  last = places.size - 1
+  if plan.facings.get(0)?.direction is some(:left) and is_backward(plan, places[0], place) {
+    return "the left end, `{plan.surfaces[0]}`"
+  }
+
+  if plan.facings.get(last)?.direction is some(:right) and is_backward(plan, place, places[last]) {
+    return "the right end, `{plan.surfaces[last]}`"
+  }
+
+  none
+}
+
+fn is_backward(plan: Plan, left: Position, right: Position) -> Bool {
+  Answer { left, right }.worst_case(plan) is some(worst) and worst.high < 0
 }

@@ -188,6 +188,15 @@ pub fn Tangle.plan(self) -> Plan {
   with_sides(plan, @sides)
 }
 
+// The same steps, on a part whose first and last surfaces are its ends. Its need is between those,
+// so that the order of the others doesn't get it refused first.
+pub fn Tangle.plan_with_ends(self) -> Plan {
+  var sides = @sides
+  sides[0] = :left
+  sides[4] = :right
+  Tangle { ..self, sides, needs: [Span { from: 0, to: 4, upper: 0, lower: 0 }; 2] }.plan()
+}
+
 pub fn without_step(take plan: Plan, at: Int) -> Plan {
   var removals = replace(edit plan.removals, []).filter(removal => removal.cut != at)
   for edit removal in removals {
