@@ -22,6 +22,8 @@ None.
 12. A plan with `LOW..HIGH` gets the same verdicts, found sizes and refusals as with the sizes and
     tolerances that are shown for them.
 13. `draw` never saves over a plan.
+14. A plan with no other fault is refused for a cut that misses the part just when it has one, to the
+    micrometer.
 
 ## Other rules
 - Sizes count as well as tolerances, so a tight chain that's aimed at the wrong size doesn't pass.
@@ -53,6 +55,10 @@ None.
 - If several earlier cuts went the other way from one that's refused, the message gives the first.
   A cut that isn't judged doesn't free its surface to turn back. If the surface has a side, the
   message ends with its `faces` line.
+- "Beyond an end on every part" means beyond the same end on all of them. A `faces` line makes an end
+  for the cuts above it too, and a `stock` line isn't compared with the ends.
+- If a cut misses the part in several ways, its datum is named before the version that it makes, and
+  the left end before the right.
 - A plan with a mistake gives only the first mistake and its line, with no report or picture.
 - `-o` is only looked at once the plan is accepted. An empty file is replaced even if it can't be read.
 - `-o` adds to standard output or error, even if that goes to a file, when it's named `/dev/stdout`,

@@ -146,6 +146,12 @@ picture or sizes. These are looked for in order.
    finished, with the nearest such surface before it that's tied to it. It's refused if it lies left
    of that one on every part, at the line of the last step to place either. Surfaces that could
    coincide are fine.
+5. **A cut that misses the part.** The first and last surfaces, when they face outward, are taken as
+   the part's ends: the first if it faces left, and the last if it faces right. A cut is refused if its
+   datum, or the version that it makes, lies beyond an end on every part. The end is taken as it is
+   just before that cut. Surfaces that could coincide, or aren't tied, are fine.
+
+       chains: line 5: op 10 puts `b` beyond the right end, `c`, on every part
 
 Some faults aren't caught, so a plan can have them and still pass:
 
@@ -154,6 +160,10 @@ Some faults aren't caught, so a plan can have them and still pass:
   earlier step uses. It has no shift, and isn't judged.
 - The order of surfaces that no `need` names, since they may have been cut off the part. Nor is a
   surface compared with any but its nearest neighbor.
+- An end with no side isn't checked, so a cut or its datum may lie beyond it. One that's beyond an end
+  on only some parts isn't refused either.
+- A wrong side, which can make `solve` find a bar that's shorter than the part. If a bar's right end
+  is said to face left, its removal is taken off the bar's length, and not added to it.
 
 ## What's proved
 
@@ -189,12 +199,15 @@ Below, a *part* is one on which every step, whether a `stock` line or a cut, is 
 
 **Refusals**
 
-- A plan that has [fault 3 or 4](#plans-that-are-refused), a cut that may find no metal or surfaces out
-  of order, gets no report, picture or sizes. No plan is refused for one of these unless it has it.
+- A plan that has [fault 3, 4 or 5](#plans-that-are-refused), a cut that may find no metal, surfaces
+  out of order or a cut that misses the part, gets no report, picture or sizes. No plan is refused for
+  one of these unless it has it.
 - The refusal is for the first cut that may find no metal. If there's none, it's for the first
-  surface in the list that's out of order, at the last step to place that surface or its neighbor.
+  surface in the list that's out of order, at the last step to place that surface or its neighbor. If
+  there's none of those either, it's for the first cut that misses the part.
 - A refused cut's least and most shift are exact, and the steps that are listed add up to the shift. An
   earlier cut is named just when one could have moved the surface the other way.
+- A datum or a new version that's refused for lying beyond an end is beyond that end on every part.
 
 **Sizes as limits**
 

@@ -6,6 +6,7 @@ import ./machining {
   Part, are_neighbors, are_reversed, can_add_metal, can_move, finds_metal, hangs_from, has_shift,
   is_in_order, is_in_tolerance, is_machinable, is_needed,
 }
+import ./miss { Miss, is_first_miss }
 import ./plan { Direction, Facing, Plan, Step, Surface }
 import ./ruler { Ruler }
 
@@ -19,7 +20,7 @@ pub data AirCut { cut: Size, shift: Range, links: List<Link>, earlier: Move? }
 // either.
 pub data Reversal { left: Surface, right: Surface, step: Size }
 
-pub type Fault = air_cut(AirCut) | reversal(Reversal)
+pub type Fault = air_cut(AirCut) | reversal(Reversal) | miss(Miss)
 
 pub fn find(plan: Plan) -> Fault? {
   claim (result is none) == is_machinable(plan)
@@ -28,10 +29,17 @@ pub fn find(plan: Plan) -> Fault? {
     finds_metal(plan, plan.steps.size) and is_first_reversal(plan, found)
   }
 
+  claim if result is some(:miss(found)) {
+    finds_metal(plan, plan.steps.size)
+      and is_in_order(plan, plan.surfaces.size)
+      and is_first_miss(plan, found)
+  }
+
   tracked = history.track(plan)
   ruler = Ruler(plan, tracked)
   if first_air_cut(plan, tracked, ruler) is some(found) { return :air_cut(found) }
-  :reversal(try first_reversal(plan, tracked, ruler))
+  if first_reversal(plan, tracked, ruler) is some(found) { return :reversal(found) }
+  :miss(try miss.first(plan, tracked, ruler))
 }
 
 fn first_air_cut(plan: Plan, tracked: History, ruler: Ruler) -> AirCut? {

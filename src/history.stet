@@ -16,8 +16,7 @@ pub data History { measurements: List<Measurement>, finished: List<Version> }
 pub fn track(plan: Plan) -> History {
   claim is_history_of(plan, result)
 
-  var current =
-    List.filled_by(plan.surfaces.size, surface => Version { surface, number: 0, born: 0 })
+  var current = blank(plan)
   var measurements = List<Measurement>()
   for at, step in plan.steps {
     invariant every surface in 0..current.size {
@@ -33,6 +32,11 @@ pub fn track(plan: Plan) -> History {
   }
 
   History { measurements, finished: current }
+}
+
+// Returns each surface's version before any step.
+pub fn blank(plan: Plan) -> List<Version> {
+  List.filled_by(plan.surfaces.size, surface => Version { surface, number: 0, born: 0 })
 }
 
 // Returns the versions at a requirement's left end and at its right end.

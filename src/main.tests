@@ -573,6 +573,41 @@ test "a shoulder that's cut beyond the end of the bar is refused" with scenarios
   )
 }
 
+test "an end is taken as it is just before the cut" with scenarios {
+  with_tool(() => {
+    start = "faces left a\nstock c from a 30 ±0.1\n"
+    (shorten, shoulder) = ("cut 10 a from c 20 ±0\n", "cut 20 b from c 20.001 ±0\n")
+    need = "need a to b 0 ±100\n"
+    expect_refused(
+      "surfaces a b c\n" + start + shorten + shoulder + "cut 30 b from c 19 ±0\n" + need,
+      "line 5: op 20 puts `b` beyond the left end, `a`, on every part",
+    )
+    expect complaint(start + shoulder + shorten + "cut 30 b from c 19 ±0") == ""
+  })
+}
+
+test "only a cut is compared, with an end that faces outward and is tied to it" with scenarios {
+  with_tool(() => {
+    (bar, shoulder) = ("stock c from a 30 ±0.1\n", "cut 10 b from a 35 ±0.01\n")
+    expect complaint(each("", "faces left c\n") + bar + shoulder) == ""
+    expect complaint("faces right c\n" + shoulder) == ""
+    expect complaint("faces right c\n" + bar + "stock b from a 35 ±0.01") == ""
+    expect complaint(bar + shoulder + "faces right c")
+      == "line 3: op 10 puts `b` beyond the right end, `c`, on every part"
+  })
+}
+
+test "a cut beyond an end comes after every other fault, and uses found sizes" with scenarios {
+  with_tool(() => {
+    start = "faces right c\nstock c from a 30 ±0.1\ncut 10 b from a ? ±0.01\nneed a to b 35 ±1\n"
+    expect complaint(start) == "line 4: op 10 puts `b` beyond the right end, `c`, on every part"
+    expect complaint(start + "need a to c 30 ±1") == out_of_order(4, "c", "b")
+    expect complaint(start + "cut 20 c from a 30 ±0")
+      .starts_with("line 6: op 20 on `c` may find no metal")
+    expect complaint(start + "cut 20 c from a ? ±0") == left_open(6, "op 20 on `c`")
+  })
+}
+
 test "removals follow the needs, and count in the summary and the exit code" with scenarios {
   plan = """
     surfaces base seat top

@@ -62,6 +62,11 @@ pub fn Plan.requirements(self) -> List<Requirement> {
     + @removals.map(removal => Requirement.removal(removal))
 }
 
+// Returns the first or the last surface, which is an end of the part if it faces that way.
+pub fn Plan.outermost(self, side: Direction) -> Surface {
+  if side is :left { 0 } else { @surfaces.size - 1 }
+}
+
 pub fn Requirement.limits(self) -> Limits {
   match self {
     :need(need) => need.dimension.limits()

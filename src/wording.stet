@@ -3,7 +3,8 @@
 import ./fault { AirCut, Fault, Reversal }
 import ./length { Limits, Range, millimeters }
 import ./margin { long_by, short_by, spare }
-import ./plan { Plan, Source }
+import ./miss { Miss }
+import ./plan { Direction, Plan, Source }
 import ./sizing { Unsolved }
 import ./verdict { Analysis, Finding, Verdict }
 
@@ -104,6 +105,7 @@ pub fn refusal(plan: Plan, fault: Fault) -> Text {
   match fault {
     :air_cut(found) => air_cut_refusal(plan, found)
     :reversal(found) => reversal_refusal(plan, found)
+    :miss(found) => miss_refusal(plan, found)
   }
 }
 
@@ -127,6 +129,21 @@ fn air_cut_refusal(plan: Plan, found: AirCut) -> Text {
 fn reversal_refusal(plan: Plan, found: Reversal) -> Text {
   "line {plan.steps[found.step].line}: `{plan.surfaces[found.right]}` is listed after "
     + "`{plan.surfaces[found.left]}`, but ends up left of it on every part"
+}
+
+fn miss_refusal(plan: Plan, found: Miss) -> Text {
+  step = plan.steps[found.cut]
+  start = "line {step.line}: {source_label(step.source)}"
+  surface = plan.surfaces[step.surface]
+  match found.reason {
+    :datum_beyond(side) => "{start} on `{surface}` is measured from `{plan.surfaces[step.datum]}`, "
+      + "which lies {beyond_end(plan, side)}"
+    :made_beyond(side) => "{start} puts `{surface}` {beyond_end(plan, side)}"
+  }
+}
+
+fn beyond_end(plan: Plan, side: Direction) -> Text {
+  "beyond the {side.name} end, `{plan.surfaces[plan.outermost(side)]}`, on every part"
 }
 
 // Returns a list such as "3, 4 and 5".
