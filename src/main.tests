@@ -608,6 +608,48 @@ test "a cut beyond an end comes after every other fault, and uses found sizes" w
   })
 }
 
+fn recut_plan(size: Str) -> Text {
+  """
+    surfaces a b c
+    faces right b
+    cut 10 b from a 40 ±0.01
+    cut 20 b from c 5 ±0.01
+    cut 30 b from a {size} ±0.01
+    need a to b 40 ±0.05
+    """
+}
+
+fn grows_back(line: Int, operation: Int, made: Str, amount: Str, side: Str, earlier: Str) -> Text {
+  "line {line}: op {operation} may find no metal, since `{made}` could lie {amount} {side} of "
+    + "the earlier `{earlier}`, which is the way that it faces"
+}
+
+test "a surface can't grow back by way of an untied cut" with scenarios {
+  plan = recut_plan("45").replace("to b 40", "to b 45")
+  with_tool(() => expect_refused(plan, grows_back(5, 30, "b v3", "5.020", "right", "b v1")))
+}
+
+test "a surface may just reach an earlier version, but not pass it" with scenarios {
+  report = """
+    Untitled part
+    Sizes are in millimeters.
+
+    PASS: a to b
+      + op 30  b v3 from a v0  39.980  ±0.010
+      worst case  39.970 to 39.990
+      allowed     39.950 to 40.050
+      It has 0.020 to spare.
+
+    1 requirement: 1 passing, 0 exceeding, 0 with no chain.
+
+    """
+  with_tool(() => {
+    expect run_command("check -", input: recut_plan("39.98"))
+      == CommandResult { exit_code: 0, stdout: report }
+    expect_refused(recut_plan("39.981"), grows_back(5, 30, "b v3", "0.001", "right", "b v1"))
+  })
+}
+
 test "removals follow the needs, and count in the summary and the exit code" with scenarios {
   plan = """
     surfaces base seat top
