@@ -194,12 +194,37 @@ pub spec fn is_off_the_part(plan: Plan, place: End, at: Int) -> Bool {
   is_beyond_end(plan, place, :left, at) or is_beyond_end(plan, place, :right, at)
 }
 
-// Whether step `at` is a cut whose datum, or what it makes, isn't on the part.
-pub spec fn misses_the_part(plan: Plan, at: Int) -> Bool {
+// Whether step `at`'s datum, or what it makes, is beyond an end.
+pub spec fn overhangs(plan: Plan, at: Int) -> Bool {
   step = plan.steps.get(at) else return false
-  step.source is :cut(_)
-    and (is_off_the_part(plan, End { surface: step.datum, time: at }, at)
-      or is_off_the_part(plan, End { surface: step.surface, time: at + 1 }, at))
+  is_off_the_part(plan, End { surface: step.datum, time: at }, at)
+    or is_off_the_part(plan, End { surface: step.surface, time: at + 1 }, at)
+}
+
+// The last time, up to `time`, at which `surface` was tied to the blank's surface `base`.
+pub spec fn last_tied(steps: [Step], surface: Int, base: Int, time: Int) -> Int? {
+  decreases max(time, 0)
+
+  if origin(steps, surface, time) == base { return time }
+  if time <= 0 { none } else { last_tied(steps, surface, base, time - 1) }
+}
+
+// Whether step `at` has no shift, and on some part puts its surface beyond the last version that
+// it's tied to, the way that the surface faces.
+pub spec fn grows_back(plan: Plan, at: Int) -> Bool {
+  steps = plan.steps
+  step = steps.get(at) else return false
+  facing = plan.facings.get(step.surface) else return false
+  time = last_tied(steps, step.surface, origin(steps, step.surface, at + 1), at) else return false
+  made = End { surface: step.surface, time: at + 1 }
+  earlier = End { surface: step.surface, time }
+  not has_shift(steps, at) and any part: Part {
+    is_in_tolerance(steps, part) and lead(steps, part, made, earlier, facing.direction) > 0
+  }
+}
+
+pub spec fn misses_the_part(plan: Plan, at: Int) -> Bool {
+  plan.steps.get(at)?.source is some(:cut(_)) and (overhangs(plan, at) or grows_back(plan, at))
 }
 
 // None of the first `time` steps misses the part.

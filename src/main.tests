@@ -345,7 +345,10 @@ test "a plan is refused just where plain algebra finds its first fault" (
 test "a cut is refused for missing the part just when plain algebra says so" (
   tangle: samples.Tangle,
 ) with scenarios {
-  with_tool(() => expect_the_models_refusals(tangle.plan_with_ends()))
+  with_tool(() => {
+    expect_the_models_refusals(tangle.plan_with_ends())
+    expect_the_models_refusals(tangle.plan_with_loose_datums())
+  })
 }
 
 // Returns what `check` complains of in these steps, which start on line 2.

@@ -276,7 +276,7 @@ fn order_refusal(plan: Plan) -> Refusal? {
 fn miss_refusal(plan: Plan) -> Refusal? {
   for at, step in plan.steps {
     if step.source is :stock { continue }
-    reason = end_reason(plan, at) else continue
+    reason = end_reason(plan, at) else growth_reason(plan, at) else continue
     return Refusal { step: at, message: "line {step.line}: {step_name(plan, at)} {reason}" }
   }
 
@@ -311,4 +311,23 @@ fn passed_end(plan: Plan, time: Int, place: Position) -> Text? {
 
 fn is_backward(plan: Plan, left: Position, right: Position) -> Bool {
   Answer { left, right }.worst_case(plan) is some(worst) and worst.high < 0
+}
+
+fn growth_reason(plan: Plan, at: Int) -> Text? {
+  surface = plan.steps[at].surface
+  side = (try plan.facings.get(surface)).direction
+  if shift(plan, at).worst_case(plan) is not none { return none }
+
+  made = positions(plan, at + 1)[surface]
+  for time in reverse 0..at {
+    answer = Answer { left: positions(plan, time)[surface], right: made }
+    worst = answer.worst_case(plan) else continue
+    growth = if side is :right { worst.high } else { -worst.low }
+    if growth <= 0 { return none }
+    return "may find no metal, since `{version_name(plan, surface, at + 1)}` could lie "
+      + "{millimeters(growth)} {side.name} of the earlier `{version_name(plan, surface, time)}`, "
+      + "which is the way that it faces"
+  }
+
+  none
 }

@@ -197,6 +197,23 @@ pub fn Tangle.plan_with_ends(self) -> Plan {
   Tangle { ..self, sides, needs: [Span { from: 0, to: 4, upper: 0, lower: 0 }; 2] }.plan()
 }
 
+// The same sizes, but only the three middle surfaces are cut, and mostly from the outer two.
+// Nothing ties those, so a surface is often tied to an earlier version and not to the one just
+// before.
+pub fn Tangle.plan_with_loose_datums(self) -> Plan {
+  var cuts = @cuts
+  for edit cut in cuts {
+    to = 1 + cut.to % 3
+    cut = CloseCut {
+      ..cut,
+      to,
+      from: if cut.from == to { 0 } else if cut.from == 3 { 4 } else { cut.from },
+    }
+  }
+
+  Tangle { ..self, cuts, needs: [Span { from: 0, to: 4, upper: 0, lower: 0 }; 2] }.plan()
+}
+
 pub fn without_step(take plan: Plan, at: Int) -> Plan {
   var removals = replace(edit plan.removals, []).filter(removal => removal.cut != at)
   for edit removal in removals {
