@@ -57,8 +57,8 @@ None.
   message ends with its `faces` line.
 - "Beyond an end on every part" means beyond the same end on all of them. A `faces` line makes an end
   for the cuts above it too, and a `stock` line isn't compared with the ends.
-- If a cut misses the part in several ways, its datum is named before the version that it makes, and
-  the left end before the right.
+- If a cut misses the part in several ways, its datum is named before the version that it makes, the
+  left end before the right, and any end before growing back.
 - A plan with a mistake gives only the first mistake and its line, with no report or picture.
 - `-o` is only looked at once the plan is accepted. An empty file is replaced even if it can't be read.
 - `-o` adds to standard output or error, even if that goes to a file, when it's named `/dev/stdout`,

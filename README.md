@@ -153,11 +153,18 @@ picture or sizes. These are looked for in order.
 
        chains: line 5: op 10 puts `b` beyond the right end, `c`, on every part
 
+   A surface can't grow back, either. If a cut of a surface with a side has no shift, it's compared
+   with the latest earlier version of that surface that it's tied to, the blank's included. It's refused
+   if, on some part, it lies beyond that version the way the surface faces. Just reaching it is fine.
+
+       chains: line 5: op 30 may find no metal, since `b v3` could lie 5.020 right of the earlier `b v1`, which is the way that it faces
+
 Some faults aren't caught, so a plan can have them and still pass:
 
 - A surface with no side that only ever moves away from its metal, as when 41 is cut from a blank of 40.
-- A cut that isn't tied to the version that it replaces, such as the first cut of a surface that no
-  earlier step uses. It has no shift, and isn't judged.
+- A cut that isn't tied to the version that it replaces has no shift, and is only compared with the
+  ends if its surface has no side, or no earlier version that it's tied to. The first cut of a surface
+  that no earlier step uses is one.
 - The order of surfaces that no `need` names, since they may have been cut off the part. Nor is a
   surface compared with any but its nearest neighbor.
 - An end with no side isn't checked, so a cut or its datum may lie beyond it. One that's beyond an end
@@ -208,6 +215,7 @@ Below, a *part* is one on which every step, whether a `stock` line or a cut, is 
 - A refused cut's least and most shift are exact, and the steps that are listed add up to the shift. An
   earlier cut is named just when one could have moved the surface the other way.
 - A datum or a new version that's refused for lying beyond an end is beyond that end on every part.
+  For a surface that grows back, the two versions are the right ones, and the amount is exact.
 
 **Sizes as limits**
 

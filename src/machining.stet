@@ -204,6 +204,9 @@ pub spec fn overhangs(plan: Plan, at: Int) -> Bool {
 // The last time, up to `time`, at which `surface` was tied to the blank's surface `base`.
 pub spec fn last_tied(steps: [Step], surface: Int, base: Int, time: Int) -> Int? {
   decreases max(time, 0)
+  claim if result is some(then) {
+    min(time, 0) <= then <= time and origin(steps, surface, then) == base
+  }
 
   if origin(steps, surface, time) == base { return time }
   if time <= 0 { none } else { last_tied(steps, surface, base, time - 1) }

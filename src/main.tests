@@ -653,6 +653,55 @@ test "a surface may just reach an earlier version, but not pass it" with scenari
   })
 }
 
+test "an untied cut is compared with the latest version that it's tied to" with scenarios {
+  with_tool(() => {
+    start = "faces right b\nstock b from a 42 ±0\n"
+    loose = "cut 20 b from c 5 ±0\n"
+    expect complaint(start + loose + "cut 30 b from a 42 ±0") == ""
+    expect complaint(start + loose + "cut 30 b from a 42 +0.001/-1")
+      == grows_back(5, 30, "b v2", "0.001", "right", "b v0")
+    expect complaint(start + "cut 10 b from a 40 ±0\n" + loose + "cut 30 b from a 41 ±0")
+      == grows_back(6, 30, "b v3", "1.000", "right", "b v1")
+    expect complaint(start + loose + "cut 30 b from a 40 ±0\ncut 40 b from c 4 ±0")
+      == grows_back(6, 40, "b v3", "1.000", "right", "b v1")
+  })
+}
+
+test "a surface of the blank that no step placed can't grow back either" with scenarios {
+  with_tool(() => {
+    cuts = "cut 10 b from a 10 ±0\ncut 20 a from c 5 ±0\ncut 30 a from b 11 ±0"
+    expect complaint("faces left a\n" + cuts) == grows_back(5, 30, "a v2", "1.000", "left", "a v0")
+    expect complaint(cuts) == ""
+  })
+}
+
+test "the first cut that misses the part is named, whichever way it does" with scenarios {
+  start = "surfaces a b c d\nfaces right b d\nstock d from a 30 ±0\nneed a to d 30 ±1\n"
+  regrown = "cut 10 b from a 10 ±0\ncut 20 b from c 1 ±0\ncut 30 b from a 11 ±0\n"
+  overhung = "cut 40 c from a 31 ±0\n"
+  with_tool(() => {
+    expect_refused(start + regrown + overhung, grows_back(7, 30, "b v3", "1.000", "right", "b v1"))
+    expect_refused(
+      start + overhung.replace("c from", "b from") + regrown,
+      "line 5: op 40 puts `b` beyond the right end, `d`, on every part",
+    )
+    expect_refused(
+      start + regrown.replace("a 11", "a 31"),
+      "line 7: op 30 puts `b` beyond the right end, `d`, on every part",
+    )
+  })
+}
+
+test "a cut that's only tied to an older version still has no chain for its removal"
+    with scenarios {
+  plan = recut_plan("39").replace("39 ±0.01", "39 ±0.01 removing 0.5")
+  with_tool(() => {
+    result = run_command("check -", input: plan)
+    expect result.exit_code == 1
+      and result.stdout.contains("NO CHAIN: removal by op 30 (b v3 to b v2)")
+  })
+}
+
 test "removals follow the needs, and count in the summary and the exit code" with scenarios {
   plan = """
     surfaces base seat top

@@ -139,6 +139,9 @@ fn miss_refusal(plan: Plan, found: Miss) -> Text {
     :datum_beyond(side) => "{start} on `{surface}` is measured from `{plan.surfaces[step.datum]}`, "
       + "which lies {beyond_end(plan, side)}"
     :made_beyond(side) => "{start} puts `{surface}` {beyond_end(plan, side)}"
+    :grows(growth) => "{start} may find no metal, since `{growth.made.name(plan)}` could lie "
+      + "{millimeters(growth.amount)} {growth.faces.name} of the earlier `{growth.earlier.name(plan)}`, "
+      + "which is the way that it faces"
   }
 }
 
