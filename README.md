@@ -216,6 +216,8 @@ Below, a *part* is one on which every step, whether a `stock` line or a cut, is 
   earlier cut is named just when one could have moved the surface the other way.
 - A datum or a new version that's refused for lying beyond an end is beyond that end on every part.
   For a surface that grows back, the two versions are the right ones, and the amount is exact.
+- In an accepted plan, cuts never put metal back. On every part, a surface with a side lies no farther
+  out than any earlier version that it's tied to, however many cuts come between them.
 
 **Sizes as limits**
 

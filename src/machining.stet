@@ -1,7 +1,7 @@
 // What happens at the machine, as the claims see it. Nothing here knows of versions or chains, so
 // that the code which finds them has something independent to be proved against.
 import ./length { Dimension }
-import ./plan { Direction, Plan, Requirement, Step }
+import ./plan { Direction, Plan, Requirement, Step, Surface }
 
 // One real part: where each surface of its blank lay, and the size that each step came out at.
 pub spec data Part { blank: List<Int>, sizes: List<Int> }
@@ -239,4 +239,43 @@ pub spec fn is_machinable(plan: Plan) -> Bool {
   finds_metal(plan, plan.steps.size)
     and is_in_order(plan, plan.surfaces.size)
     and stays_on_the_part(plan, plan.steps.size)
+}
+
+// A machinable plan never puts metal back. However many cuts come between two versions that are
+// tied, a surface with a side is no farther out at the later one.
+pub proof fn never_grows(plan: Plan, part: Part, surface: Surface, earlier: Int, later: Int) {
+  require is_machinable(plan) and is_in_tolerance(plan.steps, part)
+  require 0 <= earlier <= later <= plan.steps.size
+  require every at in earlier..later { plan.steps[at].source is :cut(_) }
+  require origin(plan.steps, surface, earlier) == origin(plan.steps, surface, later)
+  decreases later
+  claim if plan.facings.get(surface) is some(facing) {
+    lead(
+      plan.steps,
+      part,
+      End { surface, time: later },
+      End { surface, time: earlier },
+      facing.direction,
+    ) <= 0
+  }
+
+  if earlier < later {
+    base = origin(plan.steps, surface, later)
+    no_tie_is_later(plan.steps, surface, base, earlier, later - 1)
+    never_grows(
+      plan,
+      part,
+      surface,
+      earlier,
+      last_tied(plan.steps, surface, base, later - 1) else earlier,
+    )
+  }
+}
+
+proof fn no_tie_is_later(steps: [Step], surface: Int, base: Int, earlier: Int, time: Int) {
+  require 0 <= earlier <= time and origin(steps, surface, earlier) == base
+  decreases time
+  claim last_tied(steps, surface, base, time) is some(then) and then >= earlier
+
+  if earlier < time { no_tie_is_later(steps, surface, base, earlier, time - 1) }
 }
