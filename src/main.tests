@@ -968,6 +968,11 @@ test "solve changes no byte but the size's" with scenarios {
   with_tool(() => expect_solved("{start}?{rest}", "{start}5.000{rest}", 0))
 }
 
+test "a pasted line may have no-break spaces, and solve keeps them" with scenarios {
+  plan = "surfaces a b\ncut 10 b from a ?\u{202f}±0.01\nneed a to b 10\u{a0}±0.05\n"
+  with_tool(() => expect_solved(plan, plan.replace("?", "10.000"), 0))
+}
+
 test "every command says the same of a plan as of its sizes written out" (
   sketch: samples.Sketch,
   is_unknown: [Bool; 16],
