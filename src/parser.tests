@@ -51,6 +51,33 @@ test "a file from Windows, or with tabs, reads the same" {
   expect parse("\u{feff}" + sample.replace("\n", "\r\n").replace(" ", "\t")) == parse(sample)
 }
 
+const spaces = "\u{a0}\u{202f}\u{2000}\u{2001}\u{2002}\u{2003}\u{2004}\u{2005}\u{2006}\u{2007}\u{2008}\u{2009}\u{200a} \t"
+
+test "any run of any kind of space separates words, or pads a line" (
+  sketch: samples.Sketch,
+  choices: [u8; 16],
+) {
+  kinds = spaces.char_list()
+  var text = "", count = 0
+  for char in " {samples.text_of(sketch.plan()).replace("\n", " \n ")} ".chars {
+    if char != ' ' {
+      text.push_char(char)
+      continue
+    }
+
+    choice = Int(choices[count % choices.size])
+    for extra in 0..=choice / 128 { text.push_char(kinds[(choice + extra) % kinds.size]) }
+    count += 1
+  }
+
+  expect parse(text) == sketch.plan()
+}
+
+test "other characters that look like a space stay in a word" {
+  name = "a{each("\u{1680}", "\u{1fff}", "\u{200b}", "\u{205f}", "\u{3000}")}b"
+  expect parse("surfaces {name} c\nneed {name} to c 1 ±1").surfaces == [name, "c"]
+}
+
 // Returns the complaint about the last of `lines`, which follow a list of three surfaces.
 fn complaint(lines: Str) -> Text {
   _ = parse("surfaces a b c\n{lines}") catch e {
@@ -77,6 +104,11 @@ test "a line of the wrong shape is refused, with its number" {
   expect complaint("need a to b 1 ±0.0001") == length.Problem.bad_length.message
   expect complaint("part \u{1b}[2J") == "the line has a control character"
   expect complaint("part one\npart two") == "the part already has a title"
+}
+
+test "a space inside a number doesn't give a shorter one" {
+  expect complaint("need a to b 1\u{202f}000 ±1") == need_form
+  expect complaint("need a to b 1\u{202f}000") == length.Problem.bad_tolerance.message
 }
 
 test "a comment can't hide what an editor shows as the next line" {
