@@ -38,6 +38,7 @@ None.
   the blank can't be given two sizes that disagree.
 - A surface can be given a side only once, even if it's the same side again. `faces` may follow
   `stock` lines, and cuts that only measure from the surface.
+- In a title or a need's name, each run of spaces of any kind is shown as one plain space.
 - Only a cut can have `removing`. A `?` is only special as the size of a `stock` or a `cut`, so a
   surface or an operation may be named `?`.
 - `..` is only special in the size of a `stock`, a `cut` or a `need`, so a name may have it.

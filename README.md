@@ -42,6 +42,9 @@ Sizes are in millimeters, to whole micrometers. Cuts are done in the order they'
 surfaces and operations are one word each. `//` always starts a comment, even in a name, so a need
 written `as faces A//B` is shown as "faces A".
 
+Spaces and tabs separate words. So do the no-break and fixed-width spaces that a pasted line may have,
+which are U+00A0, U+202F and U+2000 to U+200A.
+
 Here the head height exceeds its allowance. The shoulder was measured from `head v1`, the head after
 its first cut, and operation 30 cut that away. So the errors of all three cuts add up.
 
@@ -264,8 +267,8 @@ overflow would stop the program and not give a wrong number. It isn't proved tha
 The tests generate plans with stock, sides, removals, uneven tolerances, long names, and limits within
 micrometers of the worst case. They compare what's printed with [plain algebra](src/model.tests).
 
-- **Reading a plan.** A generated plan reads back as it was written, and examples cover the refusals
-  and exit codes 2 and 3.
+- **Reading a plan.** A generated plan reads back as it was written, with any kind of space between its
+  words, and examples cover the refusals and exit codes 2 and 3.
 - **Plans with limits.** `check` and `draw` say the same of one as of the sizes and tolerances that are
   shown for it, and `solve` finds the same sizes.
 - **A refusal's message,** word for word, on plans whose versions overlap, touch or pass each other by

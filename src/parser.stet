@@ -92,13 +92,16 @@ fn Draft.read_line(edit self, line: Str) {
     fail Mistake { message: "the comment has a line break that isn't LF or CR LF" }
   }
 
+  var plain = ""
   for char in content.chars {
     if char != '\t' and char.is_unsafe_to_print() {
       fail Mistake { message: "the line has a control character" }
     }
+
+    plain.push_char(if is_typeset_space(char) { ' ' } else { char })
   }
 
-  words = content.words().list()
+  words = plain.words().list()
   first = words.first() else return
   keyword = Keyword.from_name(first) else fail Mistake {
     message: "expected part, surfaces, faces, stock, cut or need, but found `{first}`",
@@ -152,6 +155,9 @@ fn WrittenSize.dimension(self) -> length.Dimension {
     :limits(limits) => length.parse_limits(limits)
   }
 }
+
+// No-break spaces, and those of set widths, come with text that's pasted from a drawing.
+fn is_typeset_space(char: Char) -> Bool { char is '\u{a0}' | '\u{202f}' | '\u{2000}'..='\u{200a}' }
 
 fn is_line_break(char: Char) -> Bool {
   char is '\r' | '\u{b}' | '\u{c}' | '\u{85}' | '\u{2028}' | '\u{2029}'
