@@ -68,6 +68,39 @@ grep -qF ', 100001, 100002, 100003 and 100004. The cut on line 7 goes right.' er
 check ordered.plan 2
 grep -qF 'line 100004: `b33334` is listed after `a33334`' error
 
+# Two chains grow toward each other from the ends of a bar, and x is cut from the tip of each in turn,
+# with an untied cut between. So every cut is far from an end, and from the version that it's tied to.
+awk 'BEGIN {
+  n = 25000
+  printf "surfaces a0"; for (i = 1; i <= n; i++) printf " a%d", i; printf " loose x"
+  for (i = n; i >= 0; i--) printf " b%d", i
+  print "\nfaces left a0\nfaces right x b0\nstock b0 from a0 9000000 +-0"
+  for (i = 1; i <= n; i++) {
+    printf "cut %d a%d from a%d 1 +0.001/0\n", i, i, i - 1
+    printf "cut %d b%d from b%d 1 +0.001/0\n", i, i, i - 1
+    printf "cut %d x from loose 1 +-0\n", i
+    printf "cut %d x from %s%d %d +-0\n", i, i % 2 ? "a" : "b", i, 4500000 + (i % 2 ? -101 : 99) * i
+  }
+  print "need a0 to b0 9000000 +-0"
+}' > inward.plan
+check inward.plan 0
+
+# Adds these cuts to that plan, and expects an exit code.
+check_with() {
+  { cat inward.plan; echo "$1"; } > longer.plan
+  check longer.plan "$2"
+}
+
+check_with 'cut last x from loose 1 +-0
+cut last x from a25000 1974950 +-0' 0
+check_with 'cut last x from loose 1 +-0
+cut last x from a25000 1974950.001 +-0' 2
+grep -qF 'line 100007: op last may find no metal, since `x v50002` could lie 0.001 right' error
+
+check_with 'cut last loose from a25000 8975000 +-0' 0
+check_with 'cut last loose from a25000 8975000.001 +-0' 2
+grep -qF 'line 100006: op last puts `loose` beyond the right end, `b0`' error
+
 # Every cut asks for a removal. Each chain is short, and shares all the steps before it.
 awk 'BEGIN {
   print "surfaces a b\nfaces left a\nfaces right b\nstock b from a 2010 +-0.001"
