@@ -38,7 +38,7 @@ None.
   the blank can't be given two sizes that disagree.
 - A surface can be given a side only once, even if it's the same side again. `faces` may follow
   `stock` lines, and cuts that only measure from the surface.
-- In a title or a need's name, each run of spaces of any kind is shown as one plain space.
+- In a title or a need's name, whatever separates two words is shown as one plain space.
 - Only a cut can have `removing`. A `?` is only special as the size of a `stock` or a `cut`, so a
   surface or an operation may be named `?`.
 - `..` is only special in the size of a `stock`, a `cut` or a `need`, so a name may have it.
@@ -54,7 +54,7 @@ None.
 - A plan with no `need` is refused, so that it can't look like one that passes. That comes before
   any fault in its shifts.
 - If several earlier cuts went the other way from one that's refused, the message gives the first.
-  A cut that isn't judged doesn't free its surface to turn back. If the surface has a side, the
+  A cut with no shift doesn't free its surface to turn back. If the surface has a side, the
   message ends with its `faces` line.
 - "Beyond an end on every part" means beyond the same end on all of them. A `faces` line makes an end
   for the cuts above it too, and a `stock` line isn't compared with the ends.

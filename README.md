@@ -42,9 +42,6 @@ Sizes are in millimeters, to whole micrometers. Cuts are done in the order they'
 surfaces and operations are one word each. `//` always starts a comment, even in a name, so a need
 written `as faces A//B` is shown as "faces A".
 
-Spaces and tabs separate words. So do the no-break and fixed-width spaces that a pasted line may have,
-which are U+00A0, U+202F and U+2000 to U+200A.
-
 Here the head height exceeds its allowance. The shoulder was measured from `head v1`, the head after
 its first cut, and operation 30 cut that away. So the errors of all three cuts add up.
 
@@ -53,6 +50,9 @@ its first cut, and operation 30 cut that away. So the errors of all three cuts a
 | PASS | The chain's whole worst case is within the limits, or exactly on them. |
 | EXCEEDS | A part could be outside the limits though each cut is in tolerance. |
 | NO CHAIN | Nothing ties the two surfaces together. A cut or a `stock` line is missing. |
+
+Spaces and tabs separate words. So do the no-break and fixed-width spaces that a pasted line may have,
+which are U+00A0, U+202F and U+2000 to U+200A.
 
 ## Sizes as limits
 
@@ -165,13 +165,12 @@ picture or sizes. These are looked for in order.
 Some faults aren't caught, so a plan can have them and still pass:
 
 - A surface with no side that only ever moves away from its metal, as when 41 is cut from a blank of 40.
-- A cut that isn't tied to the version that it replaces has no shift, and is only compared with the
-  ends if its surface has no side, or no earlier version that it's tied to. The first cut of a surface
-  that no earlier step uses is one.
+- A cut that's tied to no earlier version of its surface, such as the first cut of one that no earlier
+  step uses. It's only compared with the ends. So is a cut with no shift whose surface has no side.
 - The order of surfaces that no `need` names, since they may have been cut off the part. Nor is a
   surface compared with any but its nearest neighbor.
-- An end with no side isn't checked, so a cut or its datum may lie beyond it. One that's beyond an end
-  on only some parts isn't refused either.
+- A cut or a datum beyond an end with no side, since that end isn't checked. Nor is one refused that's
+  beyond an end on only some parts.
 - A wrong side, which can make `solve` find a bar that's shorter than the part. If a bar's right end
   is said to face left, its removal is taken off the bar's length, and not added to it.
 
@@ -212,15 +211,15 @@ Below, a *part* is one on which every step, whether a `stock` line or a cut, is 
 - A plan that has [fault 3, 4 or 5](#plans-that-are-refused), a cut that may find no metal, surfaces
   out of order or a cut that misses the part, gets no report, picture or sizes. No plan is refused for
   one of these unless it has it.
-- The refusal is for the first cut that may find no metal. If there's none, it's for the first
+- The refusal is for the first cut whose shift may find no metal. If there's none, it's for the first
   surface in the list that's out of order, at the last step to place that surface or its neighbor. If
   there's none of those either, it's for the first cut that misses the part.
-- A refused cut's least and most shift are exact, and the steps that are listed add up to the shift. An
-  earlier cut is named just when one could have moved the surface the other way.
+- If a cut is refused for its shift, the least and the most are exact, and the steps that are listed
+  add up to it. An earlier cut is named just when one could have moved the surface the other way.
 - A datum or a new version that's refused for lying beyond an end is beyond that end on every part.
   For a surface that grows back, the two versions are the right ones, and the amount is exact.
-- In an accepted plan, cuts never put metal back. On every part, a surface with a side lies no farther
-  out than any earlier version that it's tied to, however many cuts come between them.
+- On every part of an accepted plan, a surface with a side lies no farther out than any earlier version
+  that it's tied to, however many cuts come between them.
 
 **Sizes as limits**
 
@@ -267,7 +266,7 @@ overflow would stop the program and not give a wrong number. It isn't proved tha
 The tests generate plans with stock, sides, removals, uneven tolerances, long names, and limits within
 micrometers of the worst case. They compare what's printed with [plain algebra](src/model.tests).
 
-- **Reading a plan.** A generated plan reads back as it was written, with any kind of space between its
+- **Reading a plan.** A generated plan reads back as it was written, with each space that may separate
   words, and examples cover the refusals and exit codes 2 and 3.
 - **Plans with limits.** `check` and `draw` say the same of one as of the sizes and tolerances that are
   shown for it, and `solve` finds the same sizes.

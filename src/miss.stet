@@ -1,11 +1,9 @@
 // Finds the first cut that misses the part.
-import ./history {
-  History, Measurement, Version, is_current, is_history_of, is_real, origin_of, stays_put,
-}
+import ./history { History, Measurement, Version, is_current, is_history_of, is_real, stays_put }
 import ./length { Microns }
 import ./machining {
-  End, Part, grows_back, has_shift, is_beyond_end, is_in_tolerance, last_tied, lead,
-  misses_the_part, origin, overhangs, stays_on_the_part,
+  End, Part, grows_back, is_beyond_end, is_in_tolerance, last_tied, lead, misses_the_part, origin,
+  overhangs, stays_on_the_part,
 }
 import ./plan { Direction, Plan, Step, Surface }
 import ./ruler { Ruler }
