@@ -3,24 +3,14 @@ import file_details
 import server/scenarios {
   CommandResult, check_all_or_nothing, read_file, read_file_bytes, run_command, write_file,
 }
+import ./end_to_end/messages { grows_back, left_open, no_metal, out_of_order }
+import ./end_to_end/tool {
+  abutment_plan, complaint, expect_refused, expect_solved, refusal, screw_picture, screw_report,
+  spacer_plan, with_tool,
+}
 import ./length
 import ./model
 import ./samples
-
-const screw_plan: Str = embed "../examples/bone-screw.plan"
-const screw_report: Str = embed "../examples/bone-screw.txt"
-const screw_picture: Str = embed "../examples/bone-screw.svg"
-const abutment_plan: Str = embed "../examples/abutment.plan"
-const spacer_plan = "part Spacer\nsurfaces a b\ncut 10 b from a 5 ±0.01\nneed a to b 5 ±0.02\n"
-
-fn with_tool(scene: fn()) {
-  scenarios.run(
-    main,
-    autostart: false,
-    files: [("screw", screw_plan), ("spacer", spacer_plan)],
-    scene,
-  )
-}
 
 test "check prints each chain, and exits with 1 unless all of them pass" with scenarios {
   with_tool(() => {
@@ -55,10 +45,6 @@ test "a bad command line gives 2, and no verdicts" with scenarios {
     result = run_command(each("", "check", "drill spacer", "check spacer screw", "draw spacer -o"))
     expect result.exit_code == 2 and result.stdout == ""
   })
-}
-
-fn refusal(message: Str) -> CommandResult {
-  CommandResult { exit_code: 2, stderr: "chains: {message}\n" }
 }
 
 test "a plan that can't be read gives 2, and no verdicts" with scenarios {
@@ -225,15 +211,6 @@ test "whatever fails, no picture is left half written" with scenarios {
   with_tool(() => check_all_or_nothing("draw spacer -o out.svg"))
 }
 
-// Every command refuses the plan with this message, and none prints or saves anything else.
-fn expect_refused(plan: Str, message: Str) {
-  for command in ["check -", "draw -", "draw - -o refused.svg", "solve -"] {
-    expect run_command(command, input: plan) == refusal(message)
-  }
-
-  expect read_file("refused.svg") is none
-}
-
 test "a size that's wholly negative is refused" with scenarios {
   with_tool(() => {
     message = "line 2: the size's upper limit is below zero"
@@ -244,11 +221,6 @@ test "a size that's wholly negative is refused" with scenarios {
     reaches_zero = "surfaces a b\ncut 10 b from a {each("0 ±0.01", "5 -5/-7")}\nneed a to b 0 ±3\n"
     expect run_command("check -", input: reaches_zero).exit_code == 0
   })
-}
-
-fn no_metal(line: Int, cut: Str, shift: Str, lines: Str) -> Text {
-  "line {line}: {cut} may find no metal, since a surface can only move one way. "
-    + "Its shift to the right is {shift}, which adds up from lines {lines}."
 }
 
 test "a finishing cut that overlaps the roughing cut is refused" with scenarios {
@@ -351,12 +323,6 @@ test "a cut is refused for missing the part just when plain algebra says so" (
   })
 }
 
-// Returns what `check` complains of in these steps, which start on line 2.
-fn complaint(steps: Str) -> Text {
-  result = run_command("check -", input: "surfaces a b c\n{steps}\nneed a to b 0 ±100")
-  result.stderr.trim_prefix("chains: ").trim_end()
-}
-
 test "a cut that leaves its surface where it was sets no direction" with scenarios {
   with_tool(() => {
     start = "cut 10 b from a 40 ±0\ncut 20 b from a 40 ±0\n"
@@ -418,10 +384,6 @@ test "a surface with a side may stay where it is, and its untied cut isn't judge
       == no_metal(4, "op 10 on `a`", "-0.001 to 0.999", "3 and 4")
         + " The surface faces left, as line 2 says."
   })
-}
-
-fn out_of_order(line: Int, surface: Str, neighbor: Str) -> Text {
-  "line {line}: `{surface}` is listed after `{neighbor}`, but ends up left of it on every part"
 }
 
 test "sizes that contradict the list of surfaces are refused" with scenarios {
@@ -620,11 +582,6 @@ fn recut_plan(size: Str) -> Text {
     cut 30 b from a {size} ±0.01
     need a to b 40 ±0.05
     """
-}
-
-fn grows_back(line: Int, operation: Int, made: Str, amount: Str, side: Str, earlier: Str) -> Text {
-  "line {line}: op {operation} may find no metal, since `{made}` could lie {amount} {side} of "
-    + "the earlier `{earlier}`, which is the way that it faces"
 }
 
 test "a surface can't grow back by way of an untied cut" with scenarios {
@@ -832,10 +789,6 @@ test "sizes are found from a need and the removals before it" with scenarios {
   })
 }
 
-fn left_open(line: Int, step: Str) -> Text {
-  "line {line}: the size of {step} is left open, since the needs and removals don't fix it"
-}
-
 test "a size that nothing fixes is refused" with scenarios {
   plan = """
     surfaces a b c
@@ -889,14 +842,6 @@ test "the first size at fault comes after mistakes in reading, and before shifts
       == "line 3: " + length.Problem.reversed_limits.message
     expect complaint("need a to b ? ±1") == "line 2: " + length.Problem.bad_length.message
   })
-}
-
-// `solve` prints this, and the other commands say the same of that as of the plan.
-fn expect_solved(plan: Str, solved: Str, exit_code: u8) {
-  expect run_command("solve -", input: plan) == CommandResult { exit_code, stdout: solved }
-  for command in ["check -", "draw -", "solve -"] {
-    expect run_command(command, input: plan) == run_command(command, input: solved)
-  }
 }
 
 test "solve finds every size of an abutment" with scenarios {
