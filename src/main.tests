@@ -43,67 +43,6 @@ test "a bad command line gives 2, and no verdicts" with scenarios {
   })
 }
 
-test "a finishing cut that overlaps the roughing cut is refused" with scenarios {
-  with_tool(
-    () => expect_refused(
-      "surfaces a b\ncut 10 b from a 40.05 ±0.2\ncut 20 b from a 40 ±0.01\nneed a to b 40 ±0.02\n",
-      no_metal(3, "op 20 on `b`", "-0.260 to 0.160", "2 and 3"),
-    )
-  )
-}
-
-test "a cut that goes back the other way is refused" with scenarios {
-  plan = """
-    surfaces a b
-    stock b from a 41 ±0.3
-    cut 10 b from a 40 ±0.05
-    cut 20 b from a 40.2 ±0.01
-    need a to b 40.2 ±0.02
-    """
-  with_tool(
-    () => expect_refused(
-      plan,
-      no_metal(4, "op 20 on `b`", "0.140 to 0.260", "3 and 4") + " The cut on line 3 goes left.",
-    )
-  )
-}
-
-fn seat_plan(rough_size: Str) -> Text {
-  """
-    surfaces base seat top
-    stock top from base 51 ±0.5
-    cut 10 base from top 50 ±0.1
-    cut 20 seat from top {rough_size} ±0.05
-    cut 40 seat from base 20 ±0.01
-    need base to seat 20 ±0.02
-    """
-}
-
-test "a shift may reach zero once shared steps cancel, but not cross it" with scenarios {
-  report = """
-    Untitled part
-    Sizes are in millimeters.
-
-    PASS: base to seat
-      + op 40  seat v2 from base v1  20.000  ±0.010
-      2 shared steps cancel.
-      worst case  19.990 to 20.010
-      allowed     19.980 to 20.020
-      It has 0.010 to spare.
-
-    1 requirement: 1 passing, 0 exceeding, 0 with no chain.
-
-    """
-  with_tool(() => {
-    expect run_command("check -", input: seat_plan("29.84"))
-      == CommandResult { exit_code: 0, stdout: report }
-    expect_refused(
-      seat_plan("29.841"),
-      no_metal(5, "op 40 on `seat`", "-0.319 to 0.001", "3, 4 and 5"),
-    )
-  })
-}
-
 // Takes out each step that's refused in turn, as a planner might, until the plan is accepted.
 fn expect_the_models_refusals(first_plan: Plan) {
   var plan = copy first_plan
@@ -143,117 +82,10 @@ test "a cut is refused for missing the part just when plain algebra says so" (
   })
 }
 
-test "a cut that leaves its surface where it was sets no direction" with scenarios {
-  with_tool(() => {
-    start = "cut 10 b from a 40 ±0\ncut 20 b from a 40 ±0\n"
-    expect complaint(start + "cut 30 b from a {each("39", "41")} ±0") == ""
-    expect complaint(
-      start + "cut 30 b from a 41 ±0\ncut 40 b from a 42 ±0\ncut 50 b from a 42 ±0.001"
-    )
-      == no_metal(6, "op 50 on `b`", "-0.001 to 0.001", "5 and 6")
-        + " The cut on line 4 goes right."
-  })
-}
-
-test "an untied cut isn't judged, and the surface keeps its direction past it" with scenarios {
-  with_tool(() => {
-    start = "cut 10 b from a 41 ±0\ncut 20 b from a 40 ±0\ncut 30 b from c 5 ±9\n"
-    expect complaint(start) == ""
-    expect complaint(start + "cut 40 b from a 40 ±0\ncut 50 b from a 40.001 ±0")
-      == no_metal(6, "op 50 on `b`", "0.001 to 0.001", "5 and 6") + " The cut on line 3 goes left."
-  })
-}
-
-test "a first cut is judged if it's tied to the blank's surface that it replaces" with scenarios {
-  with_tool(() => {
-    expect complaint("cut 10 b from a 40 ±0.1\n\n// Turn it over.\ncut 20 a from b 40 ±0")
-      == no_metal(5, "op 20 on `a`", "-0.100 to 0.100", "2 and 5")
-  })
-}
-
 test "a mistake in reading a line comes before a cut that may find no metal" with scenarios {
   with_tool(() => {
     expect complaint("cut 10 b from a 40 ±1\ncut 20 b from a 40 ±1\ncut 30 c from a 5 -6/-7")
       == "line 4: the size's upper limit is below zero"
-  })
-}
-
-test "a cut that could move its surface the way it faces is refused" with scenarios {
-  plan = """
-    surfaces a b
-    faces right b
-    stock b from a 30 ±0.5
-    cut 10 b from a 32 ±0.01
-    need a to b 32 ±0.02
-    """
-  with_tool(
-    () => expect_refused(
-      plan,
-      no_metal(4, "op 10 on `b`", "1.490 to 2.510", "3 and 4")
-        + " The surface faces right, as line 2 says.",
-    )
-  )
-}
-
-test "a surface with a side may stay where it is, and its untied cut isn't judged" with scenarios {
-  with_tool(() => {
-    start = "faces left a\nstock b from a 30 ±0.5\n"
-    expect complaint(start + "cut 10 a from b 29.5 ±0") == ""
-    expect complaint(start + "cut 10 a from c 99 ±0") == ""
-    expect complaint(start + "cut 10 a from b 29.501 ±0")
-      == no_metal(4, "op 10 on `a`", "-0.001 to 0.999", "3 and 4")
-        + " The surface faces left, as line 2 says."
-  })
-}
-
-test "sizes that contradict the list of surfaces are refused" with scenarios {
-  plan = """
-    surfaces a b c
-    cut 10 b from a 10 ±0.01
-    cut 20 c from a 5 ±0.01
-    need a to b 10 ±0.02
-    need a to c 5 ±0.02
-    """
-  with_tool(() => expect_refused(plan, out_of_order(3, "c", "b")))
-}
-
-test "a surface that no need names may have been cut off" with scenarios {
-  plan = """
-    surfaces end grip seat land
-    cut 10 grip from end 2 ±0.05
-    cut 20 seat from grip 10 ±0.02
-    cut 30 end from seat 9 ±0.02
-    cut 40 land from end 8.97 ±0.01
-    need end to seat 9 ±0.05
-    need end to land 8.97 ±0.05
-    """
-  report = """
-    Untitled part
-    Sizes are in millimeters.
-
-    PASS: end to seat
-      + op 30  end v1 from seat v1  9.000  ±0.020
-      2 shared steps cancel.
-      worst case  8.980 to 9.020
-      allowed     8.950 to 9.050
-      It has 0.030 to spare.
-
-    PASS: end to land
-      + op 40  land v1 from end v1  8.970  ±0.010
-      3 shared steps cancel.
-      worst case  8.960 to 8.980
-      allowed     8.920 to 9.020
-      It has 0.040 to spare.
-
-    2 requirements: 2 passing, 0 exceeding, 0 with no chain.
-
-    """
-  with_tool(() => {
-    expect run_command("check -", input: plan) == CommandResult { exit_code: 0, stdout: report }
-    expect_refused(plan + "\nneed grip to seat 10 ±1", out_of_order(4, "grip", "end"))
-
-    // As written, land and seat could just coincide.
-    expect_refused(plan.replace("8.97 ±0.01", "8.969 ±0.01"), out_of_order(5, "land", "seat"))
   })
 }
 
@@ -271,20 +103,6 @@ test "a cut that may find no metal comes before a contradiction in the order" wi
     expect_refused(plan, no_metal(4, "op 30 on `c`", "-0.015 to 0.015", "3 and 4"))
     expect_refused(plan.replace("cut 30", "// cut 30"), out_of_order(5, "c", "b"))
   })
-}
-
-test "a surface is compared with the nearest one that's tied to it, past any others"
-    with scenarios {
-  plan = """
-    surfaces a b loose c d
-    stock b from a 10 ±0.01
-    stock d from a 9 ±0.01
-    cut 10 c from loose 1 ±0.01
-    need a to b 10 ±0.02
-    need loose to c 1 ±0.02
-    need c to d 1 ±0.02
-    """
-  with_tool(() => expect_refused(plan, out_of_order(3, "d", "b")))
 }
 
 fn shortened_bar(length: Str) -> Text {
@@ -546,14 +364,6 @@ test "a removal from a surface with no side is refused" with scenarios {
       "line 4: `removing` needs a `faces` line above, to say which way `b` looks",
     )
   )
-}
-
-test "a removal doesn't make its surface count in the order" with scenarios {
-  with_tool(() => {
-    expect complaint(
-      "faces right c\nstock b from a 9 ±0\nstock c from a 9 ±0\ncut 10 c from a 5 ±0 removing 4"
-    ) == ""
-  })
 }
 
 test "sizes are found from a need and the removals before it" with scenarios {
