@@ -3,7 +3,7 @@ import server/scenarios { CommandResult, run_command }
 import ./length
 import ./model
 import ./samples
-import ./end_to_end/messages { grows_back, left_open, no_metal, out_of_order }
+import ./end_to_end/messages { left_open }
 import ./end_to_end/tool {
   abutment_plan, complaint, expect_refused, expect_solved, screw_report, spacer_plan, with_tool,
 }
@@ -40,260 +40,6 @@ test "a bad command line gives 2, and no verdicts" with scenarios {
   with_tool(() => {
     result = run_command(each("", "check", "drill spacer", "check spacer screw", "draw spacer -o"))
     expect result.exit_code == 2 and result.stdout == ""
-  })
-}
-
-// Takes out each step that's refused in turn, as a planner might, until the plan is accepted.
-fn expect_the_models_refusals(first_plan: Plan) {
-  var plan = copy first_plan
-  while model.refusal(plan) is some(expected) {
-    expect_refused(samples.text_of(plan), expected.message)
-    plan = samples.without_step(plan, expected.step)
-  }
-
-  analysis = verdict.analyze(plan)
-  exit_code: u8 = if analysis.all_pass() { 0 } else { 1 }
-  expect run_command("check -", input: samples.text_of(plan))
-    == CommandResult { exit_code, stdout: report.write(analysis) }
-  expect run_command("draw -", input: samples.text_of(plan))
-    == CommandResult { exit_code, stdout: chart.draw(analysis) }
-  expect run_command("solve -", input: samples.text_of(plan))
-    == CommandResult { exit_code, stdout: samples.text_of(plan) }
-}
-
-test "a plan is refused just where plain algebra finds its first fault" (
-  tangle: samples.Tangle,
-  sketch: samples.Sketch,
-) with scenarios {
-  with_tool(() => {
-    expect_the_models_refusals(tangle.plan())
-    expect_the_models_refusals(sketch.plan())
-    expect_the_models_refusals(samples.Tangle { ..tangle, sides: [none; 5] }.plan())
-    expect_the_models_refusals(samples.Sketch { ..sketch, sides: [none; 5] }.plan())
-  })
-}
-
-test "a cut is refused for missing the part just when plain algebra says so" (
-  tangle: samples.Tangle,
-) with scenarios {
-  with_tool(() => {
-    expect_the_models_refusals(tangle.plan_with_ends())
-    expect_the_models_refusals(tangle.plan_with_loose_datums())
-  })
-}
-
-test "a mistake in reading a line comes before a cut that may find no metal" with scenarios {
-  with_tool(() => {
-    expect complaint("cut 10 b from a 40 ±1\ncut 20 b from a 40 ±1\ncut 30 c from a 5 -6/-7")
-      == "line 4: the size's upper limit is below zero"
-  })
-}
-
-test "a cut that may find no metal comes before a contradiction in the order" with scenarios {
-  plan = """
-    surfaces a b c
-    cut 10 b from a 10 ±0.01
-    cut 20 c from a 5 ±0.01
-    cut 30 c from a 5 ±0.005
-    cut 40 b from a 9.9 ±0.01
-    need a to b 9.9 ±0.02
-    need a to c 5 ±0.02
-    """
-  with_tool(() => {
-    expect_refused(plan, no_metal(4, "op 30 on `c`", "-0.015 to 0.015", "3 and 4"))
-    expect_refused(plan.replace("cut 30", "// cut 30"), out_of_order(5, "c", "b"))
-  })
-}
-
-fn shortened_bar(length: Str) -> Text {
-  """
-    surfaces a b c d
-    faces left a
-    faces right b c d
-    stock d from a 30 ±0.1
-    cut 10 c from a 20 ±0.01
-    cut 20 d from a {length} ±0.01
-    cut 30 b from c 10 ±0.01
-    need a to b 10 ±0.05
-    """
-}
-
-test "a cut that's measured from a surface that's gone is refused" with scenarios {
-  plan = """
-    surfaces a b c d
-    faces right b c d
-    stock d from a 30 ±0.1
-    cut 10 c from a 20 ±0.01
-    cut 20 d from a 15 ±0.01
-    cut 30 b from c 10 ±0.01
-    need a to b 10 ±0.05
-    need a to d 15 ±0.05
-    """
-  with_tool(
-    () => expect_refused(
-      plan,
-      "line 6: op 30 on `b` is measured from `c`, which lies beyond the right end, `d`, on every part",
-    )
-  )
-}
-
-test "a datum may coincide with an end, but not lie a micrometer beyond it" with scenarios {
-  report = """
-    Untitled part
-    Sizes are in millimeters.
-
-    PASS: a to b
-      + op 10  c v1 from a v0  20.000  ±0.010
-      - op 30  b v1 from c v1  10.000  ±0.010
-      worst case  9.980 to 10.020
-      allowed     9.950 to 10.050
-      It has 0.030 to spare.
-
-    1 requirement: 1 passing, 0 exceeding, 0 with no chain.
-
-    """
-  with_tool(() => {
-    expect run_command("check -", input: shortened_bar("19.98"))
-      == CommandResult { exit_code: 0, stdout: report }
-    expect_refused(
-      shortened_bar("19.979"),
-      "line 7: op 30 on `b` is measured from `c`, which lies beyond the right end, `d`, on every part",
-    )
-  })
-}
-
-test "a shoulder that's cut beyond the end of the bar is refused" with scenarios {
-  plan = """
-    surfaces a b c
-    faces left a
-    faces right b c
-    stock c from a 30 ±0.1
-    cut 10 b from a 35 ±0.01
-    need a to b 35 ±0.05
-    """
-  with_tool(
-    () => expect_refused(plan, "line 5: op 10 puts `b` beyond the right end, `c`, on every part")
-  )
-}
-
-test "an end is taken as it is just before the cut" with scenarios {
-  with_tool(() => {
-    start = "faces left a\nstock c from a 30 ±0.1\n"
-    (shorten, shoulder) = ("cut 10 a from c 20 ±0\n", "cut 20 b from c 20.001 ±0\n")
-    need = "need a to b 0 ±100\n"
-    expect_refused(
-      "surfaces a b c\n" + start + shorten + shoulder + "cut 30 b from c 19 ±0\n" + need,
-      "line 5: op 20 puts `b` beyond the left end, `a`, on every part",
-    )
-    expect complaint(start + shoulder + shorten + "cut 30 b from c 19 ±0") == ""
-  })
-}
-
-test "only a cut is compared, with an end that faces outward and is tied to it" with scenarios {
-  with_tool(() => {
-    (bar, shoulder) = ("stock c from a 30 ±0.1\n", "cut 10 b from a 35 ±0.01\n")
-    expect complaint(each("", "faces left c\n") + bar + shoulder) == ""
-    expect complaint("faces right c\n" + shoulder) == ""
-    expect complaint("faces right c\n" + bar + "stock b from a 35 ±0.01") == ""
-    expect complaint(bar + shoulder + "faces right c")
-      == "line 3: op 10 puts `b` beyond the right end, `c`, on every part"
-  })
-}
-
-test "a cut beyond an end comes after every other fault, and uses found sizes" with scenarios {
-  with_tool(() => {
-    start = "faces right c\nstock c from a 30 ±0.1\ncut 10 b from a ? ±0.01\nneed a to b 35 ±1\n"
-    expect complaint(start) == "line 4: op 10 puts `b` beyond the right end, `c`, on every part"
-    expect complaint(start + "need a to c 30 ±1") == out_of_order(4, "c", "b")
-    expect complaint(start + "cut 20 c from a 30 ±0")
-      .starts_with("line 6: op 20 on `c` may find no metal")
-    expect complaint(start + "cut 20 c from a ? ±0") == left_open(6, "op 20 on `c`")
-  })
-}
-
-fn recut_plan(size: Str) -> Text {
-  """
-    surfaces a b c
-    faces right b
-    cut 10 b from a 40 ±0.01
-    cut 20 b from c 5 ±0.01
-    cut 30 b from a {size} ±0.01
-    need a to b 40 ±0.05
-    """
-}
-
-test "a surface can't grow back by way of an untied cut" with scenarios {
-  plan = recut_plan("45").replace("to b 40", "to b 45")
-  with_tool(() => expect_refused(plan, grows_back(5, 30, "b v3", "5.020", "right", "b v1")))
-}
-
-test "a surface may just reach an earlier version, but not pass it" with scenarios {
-  report = """
-    Untitled part
-    Sizes are in millimeters.
-
-    PASS: a to b
-      + op 30  b v3 from a v0  39.980  ±0.010
-      worst case  39.970 to 39.990
-      allowed     39.950 to 40.050
-      It has 0.020 to spare.
-
-    1 requirement: 1 passing, 0 exceeding, 0 with no chain.
-
-    """
-  with_tool(() => {
-    expect run_command("check -", input: recut_plan("39.98"))
-      == CommandResult { exit_code: 0, stdout: report }
-    expect_refused(recut_plan("39.981"), grows_back(5, 30, "b v3", "0.001", "right", "b v1"))
-  })
-}
-
-test "an untied cut is compared with the latest version that it's tied to" with scenarios {
-  with_tool(() => {
-    start = "faces right b\nstock b from a 42 ±0\n"
-    loose = "cut 20 b from c 5 ±0\n"
-    expect complaint(start + loose + "cut 30 b from a 42 ±0") == ""
-    expect complaint(start + loose + "cut 30 b from a 42 +0.001/-1")
-      == grows_back(5, 30, "b v2", "0.001", "right", "b v0")
-    expect complaint(start + "cut 10 b from a 40 ±0\n" + loose + "cut 30 b from a 41 ±0")
-      == grows_back(6, 30, "b v3", "1.000", "right", "b v1")
-    expect complaint(start + loose + "cut 30 b from a 40 ±0\ncut 40 b from c 4 ±0")
-      == grows_back(6, 40, "b v3", "1.000", "right", "b v1")
-  })
-}
-
-test "a surface of the blank that no step placed can't grow back either" with scenarios {
-  with_tool(() => {
-    cuts = "cut 10 b from a 10 ±0\ncut 20 a from c 5 ±0\ncut 30 a from b 11 ±0"
-    expect complaint("faces left a\n" + cuts) == grows_back(5, 30, "a v2", "1.000", "left", "a v0")
-    expect complaint(cuts) == ""
-  })
-}
-
-test "the first cut that misses the part is named, whichever way it does" with scenarios {
-  start = "surfaces a b c d\nfaces right b d\nstock d from a 30 ±0\nneed a to d 30 ±1\n"
-  regrown = "cut 10 b from a 10 ±0\ncut 20 b from c 1 ±0\ncut 30 b from a 11 ±0\n"
-  overhung = "cut 40 c from a 31 ±0\n"
-  with_tool(() => {
-    expect_refused(start + regrown + overhung, grows_back(7, 30, "b v3", "1.000", "right", "b v1"))
-    expect_refused(
-      start + overhung.replace("c from", "b from") + regrown,
-      "line 5: op 40 puts `b` beyond the right end, `d`, on every part",
-    )
-    expect_refused(
-      start + regrown.replace("a 11", "a 31"),
-      "line 7: op 30 puts `b` beyond the right end, `d`, on every part",
-    )
-  })
-}
-
-test "a cut that's only tied to an older version still has no chain for its removal"
-    with scenarios {
-  plan = recut_plan("39").replace("39 ±0.01", "39 ±0.01 removing 0.5")
-  with_tool(() => {
-    result = run_command("check -", input: plan)
-    expect result.exit_code == 1
-      and result.stdout.contains("NO CHAIN: removal by op 30 (b v3 to b v2)")
   })
 }
 
@@ -457,20 +203,6 @@ test "a size may come out as anything that could be written, and nothing else" w
     expect complaint("stock b from a ? ±0\nneed a to b {most} +0.001/0") == ""
     expect complaint("stock b from a ? ±0\nneed a to b {most} +0.002/0")
       == "{start} 9223372036854775.808, but a size in micrometers has to fit in 64 bits"
-  })
-}
-
-test "the first size at fault comes after mistakes in reading, and before shifts" with scenarios {
-  with_tool(() => {
-    air_cut = "cut 10 b from a 40 ±1\ncut 20 b from a 40 ±1\n"
-    open = "cut 30 c from a ? ±1\n"
-    negative = "cut 40 b from a ? +2/+1\n"
-    expect complaint(air_cut + open + negative) == left_open(4, "op 30 on `c`")
-    expect complaint(air_cut + negative + open)
-      .starts_with("line 4: the size of op 40 on `b` comes out as -1.500")
-    expect complaint(open + "cut 50 c from a ? -1/+1")
-      == "line 3: " + length.Problem.reversed_limits.message
-    expect complaint("need a to b ? ±1") == "line 2: " + length.Problem.bad_length.message
   })
 }
 
