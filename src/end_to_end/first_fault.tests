@@ -7,7 +7,7 @@ import ../plan { Plan }
 import ../report
 import ../samples
 import ../verdict
-import ./messages { grows_back, left_open, no_metal, out_of_order }
+import ./messages { cut_beyond, grows_back, left_open, no_metal, out_of_order }
 import ./tool { complaint, expect_refused, with_tool }
 
 // Takes out each step that's refused in turn, as a planner might, until the plan is accepted.
@@ -89,7 +89,7 @@ test "a cut that may find no metal comes before a contradiction in the order" wi
 test "a cut beyond an end comes after every other fault, and uses found sizes" with scenarios {
   with_tool(() => {
     start = "faces right c\nstock c from a 30 ±0.1\ncut 10 b from a ? ±0.01\nneed a to b 35 ±1\n"
-    expect complaint(start) == "line 4: op 10 puts `b` beyond the right end, `c`, on every part"
+    expect complaint(start) == cut_beyond(4, 10, "b", "right", "c")
     expect complaint(start + "need a to c 30 ±1") == out_of_order(4, "c", "b")
     expect complaint(start + "cut 20 c from a 30 ±0")
       .starts_with("line 6: op 20 on `c` may find no metal")
@@ -105,11 +105,8 @@ test "the first cut that misses the part is named, whichever way it does" with s
     expect_refused(start + regrown + overhung, grows_back(7, 30, "b v3", "1.000", "right", "b v1"))
     expect_refused(
       start + overhung.replace("c from", "b from") + regrown,
-      "line 5: op 40 puts `b` beyond the right end, `d`, on every part",
+      cut_beyond(5, 40, "b", "right", "d"),
     )
-    expect_refused(
-      start + regrown.replace("a 11", "a 31"),
-      "line 7: op 30 puts `b` beyond the right end, `d`, on every part",
-    )
+    expect_refused(start + regrown.replace("a 11", "a 31"), cut_beyond(7, 30, "b", "right", "d"))
   })
 }

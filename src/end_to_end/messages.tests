@@ -13,6 +13,16 @@ pub fn out_of_order(line: Int, surface: Str, neighbor: Str) -> Text {
   "line {line}: `{surface}` is listed after `{neighbor}`, but ends up left of it on every part"
 }
 
+pub fn datum_beyond(line: Int, cut: Str, datum: Str, end: Str, end_surface: Str) -> Text {
+  "line {line}: {cut} is measured from `{datum}`, which lies {beyond(end, end_surface)}"
+}
+
+pub fn cut_beyond(line: Int, operation: Int, surface: Str, end: Str, end_surface: Str) -> Text {
+  "line {line}: op {operation} puts `{surface}` {beyond(end, end_surface)}"
+}
+
+fn beyond(end: Str, surface: Str) -> Text { "beyond the {end} end, `{surface}`, on every part" }
+
 pub fn grows_back(
   line: Int,
   operation: Int,

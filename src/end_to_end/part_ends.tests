@@ -1,5 +1,6 @@
 // Cuts that miss the part because they, or their datums, lie beyond one of its ends.
 import server/scenarios { CommandResult, run_command }
+import ./messages { cut_beyond, datum_beyond }
 import ./tool { complaint, expect_refused, with_tool }
 
 fn shortened_bar(length: Str) -> Text {
@@ -26,12 +27,7 @@ test "a cut that's measured from a surface that's gone is refused" with scenario
     need a to b 10 ±0.05
     need a to d 15 ±0.05
     """
-  with_tool(
-    () => expect_refused(
-      plan,
-      "line 6: op 30 on `b` is measured from `c`, which lies beyond the right end, `d`, on every part",
-    )
-  )
+  with_tool(() => expect_refused(plan, datum_beyond(6, "op 30 on `b`", "c", "right", "d")))
 }
 
 test "a datum may coincide with an end, but not lie a micrometer beyond it" with scenarios {
@@ -52,10 +48,7 @@ test "a datum may coincide with an end, but not lie a micrometer beyond it" with
   with_tool(() => {
     expect run_command("check -", input: shortened_bar("19.98"))
       == CommandResult { exit_code: 0, stdout: report }
-    expect_refused(
-      shortened_bar("19.979"),
-      "line 7: op 30 on `b` is measured from `c`, which lies beyond the right end, `d`, on every part",
-    )
+    expect_refused(shortened_bar("19.979"), datum_beyond(7, "op 30 on `b`", "c", "right", "d"))
   })
 }
 
@@ -68,9 +61,7 @@ test "a shoulder that's cut beyond the end of the bar is refused" with scenarios
     cut 10 b from a 35 ±0.01
     need a to b 35 ±0.05
     """
-  with_tool(
-    () => expect_refused(plan, "line 5: op 10 puts `b` beyond the right end, `c`, on every part")
-  )
+  with_tool(() => expect_refused(plan, cut_beyond(5, 10, "b", "right", "c")))
 }
 
 test "an end is taken as it is just before the cut" with scenarios {
@@ -80,7 +71,7 @@ test "an end is taken as it is just before the cut" with scenarios {
     need = "need a to b 0 ±100\n"
     expect_refused(
       "surfaces a b c\n" + start + shorten + shoulder + "cut 30 b from c 19 ±0\n" + need,
-      "line 5: op 20 puts `b` beyond the left end, `a`, on every part",
+      cut_beyond(5, 20, "b", "left", "a"),
     )
     expect complaint(start + shoulder + shorten + "cut 30 b from c 19 ±0") == ""
   })
@@ -92,7 +83,6 @@ test "only a cut is compared, with an end that faces outward and is tied to it" 
     expect complaint(each("", "faces left c\n") + bar + shoulder) == ""
     expect complaint("faces right c\n" + shoulder) == ""
     expect complaint("faces right c\n" + bar + "stock b from a 35 ±0.01") == ""
-    expect complaint(bar + shoulder + "faces right c")
-      == "line 3: op 10 puts `b` beyond the right end, `c`, on every part"
+    expect complaint(bar + shoulder + "faces right c") == cut_beyond(3, 10, "b", "right", "c")
   })
 }

@@ -76,7 +76,7 @@ test "a cut that leaves its surface where it was sets no direction" with scenari
   })
 }
 
-test "an untied cut isn't judged, and the surface keeps its direction past it" with scenarios {
+test "an untied cut has no shift, and the surface keeps its direction past it" with scenarios {
   with_tool(() => {
     start = "cut 10 b from a 41 ±0\ncut 20 b from a 40 ±0\ncut 30 b from c 5 ±9\n"
     expect complaint(start) == ""
@@ -85,7 +85,7 @@ test "an untied cut isn't judged, and the surface keeps its direction past it" w
   })
 }
 
-test "a first cut is judged if it's tied to the blank's surface that it replaces" with scenarios {
+test "a first cut has a shift if it's tied to the blank's surface that it replaces" with scenarios {
   with_tool(() => {
     expect complaint("cut 10 b from a 40 ±0.1\n\n// Turn it over.\ncut 20 a from b 40 ±0")
       == no_metal(5, "op 20 on `a`", "-0.100 to 0.100", "2 and 5")
@@ -109,7 +109,7 @@ test "a cut that could move its surface the way it faces is refused" with scenar
   )
 }
 
-test "a surface with a side may stay where it is, and its untied cut isn't judged" with scenarios {
+test "a surface with a side may stay where it is, or be cut with no shift" with scenarios {
   with_tool(() => {
     start = "faces left a\nstock b from a 30 ±0.5\n"
     expect complaint(start + "cut 10 a from b 29.5 ±0") == ""
