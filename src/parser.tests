@@ -51,6 +51,12 @@ test "a file from Windows, or with tabs, reads the same" {
   expect parse("\u{feff}" + sample.replace("\n", "\r\n").replace(" ", "\t")) == parse(sample)
 }
 
+test "a CR only ends a line before an LF, and a byte order mark only begins a file" {
+  expect complaint("need a to b 1 ±1{each("\r", "\r\r\n")}") == "the line has a control character"
+  expect complaint("\u{feff}need a to b 1 ±1").starts_with("expected part, surfaces")
+  expect parse("\u{feff}".repeat(3) + sample) fails Error { line: 1, .. }
+}
+
 const spaces = "\u{a0}\u{202f}\u{2000}\u{2001}\u{2002}\u{2003}\u{2004}\u{2005}\u{2006}\u{2007}\u{2008}\u{2009}\u{200a} \t"
 
 test "any run of any kind of space separates words, or pads a line" (

@@ -89,6 +89,12 @@ expect_exit 2 sh -c '"$PROGRAM" draw other.plan -o soft >> spacer.plan'
 expect_exit 2 sh -c 'cat spacer.plan | "$PROGRAM" draw - -o /dev/stdout >> spacer.plan'
 cmp original spacer.plan
 
+# Nor does the picture go into the pipe that the plan came from.
+timeout 20 sh -c 'cat spacer.plan > pipe' &
+expect_exit 2 timeout 20 "$PROGRAM" draw pipe -o pipe
+wait
+expect_text err 'would overwrite the plan'
+
 # A report that was lost mustn't look like a verdict.
 expect_exit 3 sh -c '"$PROGRAM" check spacer.plan > /dev/full'
 

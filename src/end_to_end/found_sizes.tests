@@ -171,6 +171,12 @@ test "solve changes no byte but the size's" with scenarios {
   with_tool(() => expect_solved("{start}?{rest}", "{start}5.000{rest}", 0))
 }
 
+test "solve finds the line of a size in a file from Windows" with scenarios {
+  start = "\u{feff}".repeat(each(1, 2)) + "surfaces a b?\r\ncut ? b? from a\t"
+  rest = " +0.001/0 // why?\r\nneed a to b? 5 ±0.1"
+  with_tool(() => expect_solved("{start}?{rest}", "{start}4.999{rest}", 0))
+}
+
 test "every command says the same of a plan as of its sizes written out" (
   sketch: samples.Sketch,
   is_unknown: [Bool; 16],

@@ -129,6 +129,38 @@ test "limits with no whole middle are judged to the micrometer" with scenarios {
   })
 }
 
+test "limits with no whole middle are reported with the tolerance that reaches them"
+    with scenarios {
+  plan = """
+    surfaces a b
+    cut 10 b from a 10..10.005
+    need a to b 10..10.005
+    need a to b 10..10.004 as tight
+    """
+  report = """
+    Untitled part
+    Sizes are in millimeters.
+
+    PASS: a to b
+      + op 10  b v1 from a v0  10.002  +0.003/-0.002
+      worst case  10.000 to 10.005
+      allowed     10.000 to 10.005
+      It has 0.000 to spare.
+
+    EXCEEDS: tight (a to b)
+      + op 10  b v1 from a v0  10.002  +0.003/-0.002
+      worst case  10.000 to 10.005
+      allowed     10.000 to 10.004
+      It could be 0.001 long.
+
+    2 requirements: 1 passing, 1 exceeding, 0 with no chain.
+
+    """
+  with_tool(() => {
+    expect run_command("check -", input: plan) == CommandResult { exit_code: 1, stdout: report }
+  })
+}
+
 // `check` and `draw` say the same of the limits as of the sizes that are shown for them. The sizes
 // that are found, and the refusals, are also those of the plan that the limits were taken from.
 fn expect_limits_change_nothing(plan: Plan, wants_limits: [Bool]) {

@@ -77,6 +77,21 @@ test "an end is taken as it is just before the cut" with scenarios {
   })
 }
 
+test "a cut may coincide with an end, but not lie a micrometer beyond it" with scenarios {
+  plan = """
+    surfaces a b c
+    faces left a
+    stock c from a 30 ±0.1
+    cut 10 a from c 20 ±0.01
+    cut 20 b from c 20.021 ±0.01
+    need a to c 20 ±0.05
+    """
+  with_tool(() => {
+    expect run_command("check -", input: plan.replace("20.021", "20.02")).exit_code == 0
+    expect_refused(plan, cut_beyond(5, 20, "b", "left", "a"))
+  })
+}
+
 test "only a cut is compared, with an end that faces outward and is tied to it" with scenarios {
   with_tool(() => {
     (bar, shoulder) = ("stock c from a 30 ±0.1\n", "cut 10 b from a 35 ±0.01\n")

@@ -1,5 +1,6 @@
 // What the commands make of a plan's text. parser.tests has each kind of line.
 import server/scenarios { run_command }
+import ../length
 import ./tool { expect_refused, expect_solved, refusal, spacer_plan, with_tool }
 
 test "a plan that can't be read gives 2, and no verdicts" with scenarios {
@@ -34,6 +35,11 @@ test "a size that's wholly negative is refused" with scenarios {
     reaches_zero = "surfaces a b\ncut 10 b from a {each("0 ±0.01", "5 -5/-7")}\nneed a to b 0 ±3\n"
     expect run_command("check -", input: reaches_zero).exit_code == 0
   })
+}
+
+test "a negative size is named before a mistake in its tolerance" with scenarios {
+  plan = "surfaces a b\ncut 10 b from a -5 0.01\nneed a to b 5 ±0.02\n"
+  with_tool(() => expect_refused(plan, "line 2: " + length.Problem.negative_size.message))
 }
 
 test "a pasted line may have no-break spaces, and solve keeps them" with scenarios {

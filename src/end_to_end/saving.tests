@@ -17,6 +17,17 @@ test "draw prints or saves the same picture, and exits as check does" with scena
   })
 }
 
+const tight_plan = "surfaces a b\ncut 10 b from a 5 ±0.01\nneed a to b 5 ±0.005\n"
+
+test "draw replaces an old picture, even if the plan doesn't pass" with scenarios {
+  with_tool(() => {
+    write_file("part.plan", tight_plan)
+    write_file("old.svg", "<svg></svg>\n")
+    expect run_command("draw part.plan -o old.svg") == CommandResult { exit_code: 1 }
+    expect read_file("old.svg") == run_command("draw part.plan").stdout
+  })
+}
+
 test "draw won't overwrite the plan, and gives 3 if it can't save" with scenarios {
   with_tool(() => {
     expect run_command("draw spacer -o ./spacer") == refusal("--out would overwrite the plan")
@@ -27,8 +38,10 @@ test "draw won't overwrite the plan, and gives 3 if it can't save" with scenario
 
 test "draw won't overwrite a plan that comes by standard input" with scenarios {
   with_tool(() => {
-    result = run_command("draw - -o spacer", input: spacer_plan)
-    expect read_file("spacer") == spacer_plan
+    plan = each(spacer_plan, tight_plan)
+    write_file("part.plan", plan)
+    result = run_command("draw - -o part.plan", input: plan)
+    expect read_file("part.plan") == plan
     expect result == refusal("--out would overwrite the plan")
   })
 }
