@@ -4,15 +4,13 @@ import ./history {
 }
 import ./length { Range }
 import ./machining { Part, are_tied, is_in_tolerance, measured, origin_at, size_of }
-import ./plan { Plan, Requirement, Step, is_about }
+import ./plan { Direction, Plan, Requirement, Step, is_about }
 
-pub type Side = left | right
+// A step on the left or the right `trail`. It `adds` if a larger size lengthens the requirement.
+pub data Link { step: Size, trail: Direction, adds: Bool }
 
-// A step behind one side of a requirement. It `adds` if a larger size lengthens the requirement.
-pub data Link { step: Size, side: Side, adds: Bool }
-
-// The links run back in time from the two ends. The origins are where the two sides' trails
-// stop, which is where they meet or else on two surfaces of the blank that nothing ties together.
+// The links run back in time, on a trail from each of the two ends. The origins are where the
+// trails stop: where they meet, or else on two surfaces of the blank that nothing ties together.
 pub data Chain {
   links: List<Link>,
   left_end: Version,
@@ -40,7 +38,7 @@ pub fn trace(plan: Plan, tracked: History, requirement: Requirement) -> Chain {
   between(plan, tracked, left, right)
 }
 
-// Finds the chain between any two versions, with `from` as its left side.
+// Finds the chain between any two versions, with `from` as its left end.
 pub fn between(plan: Plan, tracked: History, from: Version, to: Version) -> Chain {
   proved require is_history_of(plan, tracked)
   proved require is_real(plan.steps, from) and is_real(plan.steps, to)
@@ -61,7 +59,7 @@ pub fn between(plan: Plan, tracked: History, from: Version, to: Version) -> Chai
 
   var left = from, right = to, links = List<Link>()
 
-  // Going back from the newer side, neither can pass the version where they meet. Stopping there is
+  // Going back on the newer trail, neither can pass the version where they meet. Stopping there is
   // what cancels the steps that they share.
   while left.born != right.born {
     decreases left.born + right.born
@@ -69,19 +67,19 @@ pub fn between(plan: Plan, tracked: History, from: Version, to: Version) -> Chai
     invariant every link in links { link.step >= max(left.born, right.born) }
     invariant origin_of(plan.steps, left) == origin_of(plan.steps, from)
     invariant origin_of(plan.steps, right) == origin_of(plan.steps, to)
-    invariant is_trail(tracked, on_side(links, :left), from, left)
-    invariant is_trail(tracked, on_side(links, :right), to, right)
+    invariant is_trail(tracked, on_trail(links, :left), from, left)
+    invariant is_trail(tracked, on_trail(links, :right), to, right)
     invariant every part: Part {
       distance(plan.steps, part, from, to)
         == stack(links, part) + distance(plan.steps, part, left, right)
     }
 
-    side: Side = if left.born > right.born { :left } else { :right }
+    trail: Direction = if left.born > right.born { :left } else { :right }
     at = max(left.born, right.born) - 1
     goes_right = plan.steps[at].surface > plan.steps[at].datum
-    links.push(Link { step: at, side, adds: goes_right == (side is :right) })
+    links.push(Link { step: at, trail, adds: goes_right == (trail is :right) })
     proof stays_put(plan.steps, plan.steps[at].datum, at)
-    match side {
+    match trail {
       :left => left = tracked.measurements[at].datum
       :right => right = tracked.measurements[at].datum
     }
@@ -113,13 +111,14 @@ pub fn worst_case(plan: Plan, links: [Link]) -> Range {
 
 // Returns the links in the order that leads from the left surface to the right one.
 pub fn Chain.path(self) -> List<Link> {
-  claim result == on_side(@links, :left) + on_side(@links, :right).reversed()
+  claim result == on_trail(@links, :left) + on_trail(@links, :right).reversed()
   claim is_permutation(result, @links)
 
-  @links.filter(link => link.side is :left) + @links.filter(link => link.side is :right).reversed()
+  @links.filter(link => link.trail is :left)
+    + @links.filter(link => link.trail is :right).reversed()
 }
 
-// Counts the steps that move both sides alike, and so aren't in the chain.
+// Counts the steps that move both ends alike, and so aren't in the chain.
 pub fn Chain.canceled_steps(self, tracked: History) -> Int {
   @left_origin.depth(tracked.measurements)
 }
@@ -149,36 +148,38 @@ pub spec fn runs_back(steps: [Step], links: [Link]) -> Bool {
   }
 }
 
-pub spec fn on_side(links: [Link], side: Side) -> [Link] { links.filter(link => link.side == side) }
+pub spec fn on_trail(links: [Link], trail: Direction) -> [Link] {
+  links.filter(link => link.trail == trail)
+}
 
 pub spec fn joins_the_ends(plan: Plan, requirement: Requirement, chain: Chain) -> Bool {
   is_end(plan, requirement, :left, chain.left_end)
     and is_end(plan, requirement, :right, chain.right_end)
 }
 
-// Each side's links lead back from its end to its origin.
+// Each trail's links lead back from its end to its origin.
 pub spec fn has_trails(tracked: History, chain: Chain) -> Bool {
-  is_trail(tracked, on_side(chain.links, :left), chain.left_end, chain.left_origin)
-    and is_trail(tracked, on_side(chain.links, :right), chain.right_end, chain.right_origin)
+  is_trail(tracked, on_trail(chain.links, :left), chain.left_end, chain.left_origin)
+    and is_trail(tracked, on_trail(chain.links, :right), chain.right_end, chain.right_origin)
 }
 
 // The first link made `start`, each other one made the datum of the one before, and the last was
 // measured from `end`.
-pub spec fn is_trail(tracked: History, trail: [Link], start: Version, end: Version) -> Bool {
-  reached(tracked, trail, start, trail.size) == end and every at, link in trail {
+pub spec fn is_trail(tracked: History, links: [Link], start: Version, end: Version) -> Bool {
+  reached(tracked, links, start, links.size) == end and every at, link in links {
     link.step < tracked.measurements.size
-      and tracked.measurements[link.step].made == reached(tracked, trail, start, at)
+      and tracked.measurements[link.step].made == reached(tracked, links, start, at)
   }
 }
 
 // The version that's `count` links back along a trail.
-pub spec fn reached(tracked: History, trail: [Link], start: Version, count: Int) -> Version {
-  link = trail.get(count - 1) else return start
+pub spec fn reached(tracked: History, links: [Link], start: Version, count: Int) -> Version {
+  link = links.get(count - 1) else return start
   measurement = tracked.measurements.get(link.step) else return start
   measurement.datum
 }
 
-// The origins are the uncut surfaces that the two sides are measured from in the end.
+// The origins are the uncut surfaces that the two ends are measured from in the end.
 pub spec fn ends_on_the_blank(plan: Plan, requirement: Requirement, chain: Chain) -> Bool {
   chain.left_origin.surface == origin_at(plan, requirement, :left)
     and chain.right_origin.surface == origin_at(plan, requirement, :right)

@@ -23,7 +23,7 @@ test "sizes add or subtract, and tolerances always add" {
     == "-1 +0 -2 = 24.877 to 25.120, 0 canceled"
 }
 
-test "steps that both sides share cancel" {
+test "steps that both trails share cancel" {
   expect traced("""
     stock d from a 42 ±5
     cut 10 a from d 40 ±3

@@ -1,5 +1,5 @@
 // Decides which arrows the picture has, and the row and color of each. It knows nothing of pixels.
-import ./chain { Chain, Link, has_trails, on_side, reached }
+import ./chain { Chain, Link, has_trails, on_trail, reached }
 import ./history { History, Version }
 import ./packing { Span }
 import ./plan { Surface }
@@ -169,7 +169,7 @@ fn chain_legs(analysis: Analysis, finding: Finding) -> List<Arrow> {
       size: "?",
     }
 
-    legs.insert(chain.links.count(link => link.side is :left), gap)
+    legs.insert(chain.links.count(link => link.trail is :left), gap)
   }
 
   legs
@@ -214,17 +214,17 @@ spec fn leg_count(chain: Chain) -> Int {
 // The version that's `count` legs along a chain from its left end.
 spec fn stop(tracked: History, finding: Finding, count: Int) -> Version {
   chain = finding.chain
-  if count <= on_side(chain.links, :left).size {
-    reached(tracked, on_side(chain.links, :left), chain.left_end, count)
+  if count <= on_trail(chain.links, :left).size {
+    reached(tracked, on_trail(chain.links, :left), chain.left_end, count)
   } else {
-    reached(tracked, on_side(chain.links, :right), chain.right_end, leg_count(chain) - count)
+    reached(tracked, on_trail(chain.links, :right), chain.right_end, leg_count(chain) - count)
   }
 }
 
 // A leg joins one stop to the next. It's a gap just where a broken chain's left trail ends.
 spec fn is_leg(tracked: History, finding: Finding, arrow: Arrow, at: Int) -> Bool {
   (here, next) = (stop(tracked, finding, at), stop(tracked, finding, at + 1))
-  is_gap = not finding.chain.is_connected() and at == on_side(finding.chain.links, :left).size
+  is_gap = not finding.chain.is_connected() and at == on_trail(finding.chain.links, :left).size
   arrow.kind == (if is_gap { :gap } else { :step })
     and ((arrow.from == here and arrow.to == next) or (arrow.from == next and arrow.to == here))
 }

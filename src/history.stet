@@ -100,10 +100,10 @@ pub spec fn is_current(steps: [Step], version: Version, surface: Int, time: Int)
 pub spec fn is_end(
   plan: Plan,
   requirement: Requirement,
-  side: Direction,
+  direction: Direction,
   version: Version,
 ) -> Bool {
-  end = end_of(plan, requirement, side)
+  end = end_of(plan, requirement, direction)
   is_current(plan.steps, version, end.surface, end.time)
 }
 

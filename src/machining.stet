@@ -59,15 +59,15 @@ pub spec fn is_met_by(requirement: Requirement, size: Int) -> Bool {
 pub spec data End { surface: Int, time: Int }
 
 // What's at the left or the right end of a requirement.
-pub spec fn end_of(plan: Plan, requirement: Requirement, side: Direction) -> End {
+pub spec fn end_of(plan: Plan, requirement: Requirement, direction: Direction) -> End {
   match requirement {
     :need(need) => End {
-      surface: if side is :left { need.left } else { need.right },
+      surface: if direction is :left { need.left } else { need.right },
       time: plan.steps.size,
     }
     :removal(removal) => End {
       surface: plan.steps.get(removal.cut)?.surface else 0,
-      time: if side == removal.faces { removal.cut } else { removal.cut + 1 },
+      time: if direction == removal.faces { removal.cut } else { removal.cut + 1 },
     }
   }
 }
@@ -79,8 +79,8 @@ pub spec fn origin(steps: [Step], surface: Int, time: Int) -> Int {
   origin(steps, if step.surface == surface { step.datum } else { surface }, time - 1)
 }
 
-pub spec fn origin_at(plan: Plan, requirement: Requirement, side: Direction) -> Int {
-  end = end_of(plan, requirement, side)
+pub spec fn origin_at(plan: Plan, requirement: Requirement, direction: Direction) -> Int {
+  end = end_of(plan, requirement, direction)
   origin(plan.steps, end.surface, end.time)
 }
 
@@ -174,19 +174,19 @@ pub spec fn lead(steps: [Step], part: Part, one: End, other: End, direction: Dir
   if direction is :right { gap } else { -gap }
 }
 
-pub spec fn outermost(plan: Plan, side: Direction) -> Int {
-  if side is :left { 0 } else { plan.surfaces.size - 1 }
+pub spec fn outermost(plan: Plan, direction: Direction) -> Int {
+  if direction is :left { 0 } else { plan.surfaces.size - 1 }
 }
 
-// Whether the part has an end on that side, and `place` is beyond it on every part that's made in
+// Whether the part has an end that way, and `place` is beyond it on every part that's made in
 // tolerance. The end is taken as it is just before step `at`.
-pub spec fn is_beyond_end(plan: Plan, place: End, side: Direction, at: Int) -> Bool {
-  end = End { surface: outermost(plan, side), time: at }
+pub spec fn is_beyond_end(plan: Plan, place: End, direction: Direction, at: Int) -> Bool {
+  end = End { surface: outermost(plan, direction), time: at }
   end.surface >= 0
-    and plan.facings.get(end.surface)?.direction == side
+    and plan.facings.get(end.surface)?.direction == direction
     and origin(plan.steps, place.surface, place.time) == origin(plan.steps, end.surface, end.time)
     and every part: Part {
-      if is_in_tolerance(plan.steps, part) { lead(plan.steps, part, place, end, side) > 0 }
+      if is_in_tolerance(plan.steps, part) { lead(plan.steps, part, place, end, direction) > 0 }
     }
 }
 

@@ -12,7 +12,7 @@ import ./ruler { Ruler }
 pub data Growth { made: Version, earlier: Version, faces: Direction, amount: Microns }
 
 pub type Reason =
-  | datum_beyond(Direction)  // the cut's datum is always beyond the end on that side
+  | datum_beyond(Direction)  // the cut's datum is always beyond the end on that direction
   | made_beyond(Direction)   // the version that it makes is
   | grows(Growth)
 
@@ -68,25 +68,25 @@ fn overhang(plan: Plan, tracked: History, ruler: Ruler, current: [Version], at: 
   none
 }
 
-// Whether `version` is beyond the end on that side, on every part.
+// Whether `version` is beyond the end in that direction, on every part.
 fn is_beyond(
   plan: Plan,
   ruler: Ruler,
   current: [Version],
   at: Size,
   version: Version,
-  side: Direction,
+  direction: Direction,
 ) -> Bool {
   proved require ruler.steps == plan.steps and is_real(plan.steps, version)
   proved require at < plan.steps.size and are_current(plan, current, at)
   claim result
-    == is_beyond_end(plan, End { surface: version.surface, time: version.born }, side, at)
+    == is_beyond_end(plan, End { surface: version.surface, time: version.born }, direction, at)
 
-  end = plan.outermost(side)
-  if plan.facings.get(end)?.direction != side { return false }
+  end = plan.outermost(direction)
+  if plan.facings.get(end)?.direction != direction { return false }
   proof stays_put(plan.steps, end, at)
   gap = ruler.measure(current[end], version) else return false
-  if side is :left { gap.high < 0 } else { gap.low > 0 }
+  if direction is :left { gap.high < 0 } else { gap.low > 0 }
 }
 
 // Returns none for a cut with a shift, which is judged by that.
@@ -143,8 +143,10 @@ pub spec fn is_first_miss(plan: Plan, found: Miss) -> Bool {
 spec fn is_true_of(plan: Plan, at: Int, reason: Reason) -> Bool {
   step = plan.steps.get(at) else return false
   match reason {
-    :datum_beyond(side) => is_beyond_end(plan, End { surface: step.datum, time: at }, side, at)
-    :made_beyond(side) => is_beyond_end(plan, End { surface: step.surface, time: at + 1 }, side, at)
+    :datum_beyond(direction) =>
+      is_beyond_end(plan, End { surface: step.datum, time: at }, direction, at)
+    :made_beyond(direction) =>
+      is_beyond_end(plan, End { surface: step.surface, time: at + 1 }, direction, at)
     :grows(found) => grows_back(plan, at) and is_growth_of(plan, at, found)
   }
 }

@@ -12,7 +12,7 @@ pub data Facing { direction: Direction, line: Int }
 // A step places a surface. The blank's supplier does that for stock, and the machinist for a cut.
 pub type Source = stock | cut(operation: Text)
 
-// `surface` is placed at `dimension` from `datum`, on the side where the plan lists it. `line` is
+// `surface` is placed at `dimension` from `datum`, left or right as the plan lists them. `line` is
 // where the plan says so, counting from 1. If the size `is_unknown`, the dimension's is only a
 // stand-in.
 pub data Step {
@@ -63,8 +63,8 @@ pub fn Plan.requirements(self) -> List<Requirement> {
 }
 
 // Returns the first or the last surface, which is an end of the part if it faces that way.
-pub fn Plan.outermost(self, side: Direction) -> Surface {
-  if side is :left { 0 } else { @surfaces.size - 1 }
+pub fn Plan.outermost(self, direction: Direction) -> Surface {
+  if direction is :left { 0 } else { @surfaces.size - 1 }
 }
 
 pub fn Requirement.limits(self) -> Limits {

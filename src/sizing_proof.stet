@@ -7,8 +7,8 @@ spec fn node_at(plan: Plan, surface: Int, time: Int) -> Int {
   if born == 0 { surface } else { plan.surfaces.size + born - 1 }
 }
 
-spec fn end_node(plan: Plan, requirement: Requirement, side: Direction) -> Int {
-  end = end_of(plan, requirement, side)
+spec fn end_node(plan: Plan, requirement: Requirement, direction: Direction) -> Int {
+  end = end_of(plan, requirement, direction)
   node_at(plan, end.surface, end.time)
 }
 

@@ -74,7 +74,7 @@ fn excess(worst: Range, limits: Limits) -> Text {
   ways.join(" or ")
 }
 
-// Returns none if the two sides share no step.
+// Returns none if the two trails share no step.
 pub fn cancellation(analysis: Analysis, finding: Finding) -> Text? {
   match finding.chain.canceled_steps(analysis.history) {
     0 => none
@@ -136,17 +136,18 @@ fn miss_refusal(plan: Plan, found: Miss) -> Text {
   start = "line {step.line}: {source_label(step.source)}"
   surface = plan.surfaces[step.surface]
   match found.reason {
-    :datum_beyond(side) => "{start} on `{surface}` is measured from `{plan.surfaces[step.datum]}`, "
-      + "which lies {beyond_end(plan, side)}"
-    :made_beyond(side) => "{start} puts `{surface}` {beyond_end(plan, side)}"
+    :datum_beyond(direction) =>
+      "{start} on `{surface}` is measured from `{plan.surfaces[step.datum]}`, "
+        + "which lies {beyond_end(plan, direction)}"
+    :made_beyond(direction) => "{start} puts `{surface}` {beyond_end(plan, direction)}"
     :grows(growth) => "{start} may find no metal, since `{growth.made.name(plan)}` could lie "
       + "{millimeters(growth.amount)} {growth.faces.name} of the earlier `{growth.earlier.name(plan)}`, "
       + "which is the way that it faces"
   }
 }
 
-fn beyond_end(plan: Plan, side: Direction) -> Text {
-  "beyond the {side.name} end, `{plan.surfaces[plan.outermost(side)]}`, on every part"
+fn beyond_end(plan: Plan, direction: Direction) -> Text {
+  "beyond the {direction.name} end, `{plan.surfaces[plan.outermost(direction)]}`, on every part"
 }
 
 // Returns a list such as "3, 4 and 5".
