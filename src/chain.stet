@@ -1,6 +1,6 @@
 // Finds the chain of steps between two versions of surfaces, and adds up its worst case.
 import ./history {
-  History, Version, distance, is_end, is_history_of, is_real, origin_of, stays_put,
+  History, Version, distance, is_requirement_end, is_history_of, is_real, origin_of, stays_put,
 }
 import ./length { Range }
 import ./machining { Part, are_tied, is_in_tolerance, measured, origin_at, size_of }
@@ -153,8 +153,8 @@ pub spec fn on_trail(links: [Link], trail: Direction) -> [Link] {
 }
 
 pub spec fn joins_the_ends(plan: Plan, requirement: Requirement, chain: Chain) -> Bool {
-  is_end(plan, requirement, :left, chain.left_end)
-    and is_end(plan, requirement, :right, chain.right_end)
+  is_requirement_end(plan, requirement, :left, chain.left_end)
+    and is_requirement_end(plan, requirement, :right, chain.right_end)
 }
 
 // Each trail's links lead back from its end to its origin.

@@ -1,5 +1,5 @@
 // Tracks the versions of each surface. A cut destroys one version and makes the next.
-import ./machining { Part, end_of, measured, origin, origin_at, position }
+import ./machining { Part, requirement_end, measured, origin, origin_at, position }
 import ./plan { Direction, Plan, Requirement, Step, Surface, is_about }
 
 // `number` counts the cuts that the surface has had, so the blank's is 0. `born` is how many steps
@@ -42,7 +42,8 @@ pub fn blank(plan: Plan) -> List<Version> {
 // Returns the versions at a requirement's left end and at its right end.
 pub fn ends(plan: Plan, tracked: History, requirement: Requirement) -> (Version, Version) {
   proved require is_history_of(plan, tracked) and is_about(plan, requirement)
-  claim is_end(plan, requirement, :left, result.0) and is_end(plan, requirement, :right, result.1)
+  claim is_requirement_end(plan, requirement, :left, result.0)
+    and is_requirement_end(plan, requirement, :right, result.1)
   claim is_real(plan.steps, result.0) and is_real(plan.steps, result.1)
   claim origin_of(plan.steps, result.0) == origin_at(plan, requirement, :left)
   claim origin_of(plan.steps, result.1) == origin_at(plan, requirement, :right)
@@ -50,8 +51,8 @@ pub fn ends(plan: Plan, tracked: History, requirement: Requirement) -> (Version,
     measured(plan, part, requirement) == distance(plan.steps, part, result.0, result.1)
   }
 
-  spec left = end_of(plan, requirement, :left)
-  spec right = end_of(plan, requirement, :right)
+  spec left = requirement_end(plan, requirement, :left)
+  spec right = requirement_end(plan, requirement, :right)
   proof stays_put(plan.steps, left.surface, left.time)
   proof stays_put(plan.steps, right.surface, right.time)
   match requirement {
@@ -97,13 +98,13 @@ pub spec fn is_current(steps: [Step], version: Version, surface: Int, time: Int)
     and version.number == times_cut(steps, surface, time)
 }
 
-pub spec fn is_end(
+pub spec fn is_requirement_end(
   plan: Plan,
   requirement: Requirement,
   direction: Direction,
   version: Version,
 ) -> Bool {
-  end = end_of(plan, requirement, direction)
+  end = requirement_end(plan, requirement, direction)
   is_current(plan.steps, version, end.surface, end.time)
 }
 

@@ -56,16 +56,20 @@ pub spec fn is_met_by(requirement: Requirement, size: Int) -> Bool {
 }
 
 // A surface as it is once `time` steps are done.
-pub spec data End { surface: Int, time: Int }
+pub spec data Snapshot { surface: Int, time: Int }
 
 // What's at the left or the right end of a requirement.
-pub spec fn end_of(plan: Plan, requirement: Requirement, direction: Direction) -> End {
+pub spec fn requirement_end(
+  plan: Plan,
+  requirement: Requirement,
+  direction: Direction,
+) -> Snapshot {
   match requirement {
-    :need(need) => End {
+    :need(need) => Snapshot {
       surface: if direction is :left { need.left } else { need.right },
       time: plan.steps.size,
     }
-    :removal(removal) => End {
+    :removal(removal) => Snapshot {
       surface: plan.steps.get(removal.cut)?.surface else 0,
       time: if direction == removal.faces { removal.cut } else { removal.cut + 1 },
     }
@@ -80,7 +84,7 @@ pub spec fn origin(steps: [Step], surface: Int, time: Int) -> Int {
 }
 
 pub spec fn origin_at(plan: Plan, requirement: Requirement, direction: Direction) -> Int {
-  end = end_of(plan, requirement, direction)
+  end = requirement_end(plan, requirement, direction)
   origin(plan.steps, end.surface, end.time)
 }
 
@@ -168,7 +172,13 @@ pub spec fn is_in_order(plan: Plan, count: Int) -> Bool {
 }
 
 // How far `one` lies past `other`, going in that direction.
-pub spec fn lead(steps: [Step], part: Part, one: End, other: End, direction: Direction) -> Int {
+pub spec fn lead(
+  steps: [Step],
+  part: Part,
+  one: Snapshot,
+  other: Snapshot,
+  direction: Direction,
+) -> Int {
   gap = position(steps, part, one.surface, one.time)
     - position(steps, part, other.surface, other.time)
   if direction is :right { gap } else { -gap }
@@ -178,27 +188,33 @@ pub spec fn outermost(plan: Plan, direction: Direction) -> Int {
   if direction is :left { 0 } else { plan.surfaces.size - 1 }
 }
 
-// Whether the part has an end that way, and `place` is beyond it on every part that's made in
+// Whether the part has an end that way, and `snapshot` is beyond it on every part that's made in
 // tolerance. The end is taken as it is just before step `at`.
-pub spec fn is_beyond_end(plan: Plan, place: End, direction: Direction, at: Int) -> Bool {
-  end = End { surface: outermost(plan, direction), time: at }
+pub spec fn is_beyond_part_end(
+  plan: Plan,
+  snapshot: Snapshot,
+  direction: Direction,
+  at: Int,
+) -> Bool {
+  end = Snapshot { surface: outermost(plan, direction), time: at }
   end.surface >= 0
     and plan.facings.get(end.surface)?.direction == direction
-    and origin(plan.steps, place.surface, place.time) == origin(plan.steps, end.surface, end.time)
+    and origin(plan.steps, snapshot.surface, snapshot.time)
+      == origin(plan.steps, end.surface, end.time)
     and every part: Part {
-      if is_in_tolerance(plan.steps, part) { lead(plan.steps, part, place, end, direction) > 0 }
+      if is_in_tolerance(plan.steps, part) { lead(plan.steps, part, snapshot, end, direction) > 0 }
     }
 }
 
-pub spec fn is_off_the_part(plan: Plan, place: End, at: Int) -> Bool {
-  is_beyond_end(plan, place, :left, at) or is_beyond_end(plan, place, :right, at)
+pub spec fn is_off_the_part(plan: Plan, snapshot: Snapshot, at: Int) -> Bool {
+  is_beyond_part_end(plan, snapshot, :left, at) or is_beyond_part_end(plan, snapshot, :right, at)
 }
 
 // Whether step `at`'s datum, or what it makes, is beyond an end.
 pub spec fn overhangs(plan: Plan, at: Int) -> Bool {
   step = plan.steps.get(at) else return false
-  is_off_the_part(plan, End { surface: step.datum, time: at }, at)
-    or is_off_the_part(plan, End { surface: step.surface, time: at + 1 }, at)
+  is_off_the_part(plan, Snapshot { surface: step.datum, time: at }, at)
+    or is_off_the_part(plan, Snapshot { surface: step.surface, time: at + 1 }, at)
 }
 
 // The last time, up to `time`, at which `surface` was tied to the blank's surface `base`.
@@ -219,8 +235,8 @@ pub spec fn grows_back(plan: Plan, at: Int) -> Bool {
   step = steps.get(at) else return false
   facing = plan.facings.get(step.surface) else return false
   time = last_tied(steps, step.surface, origin(steps, step.surface, at + 1), at) else return false
-  made = End { surface: step.surface, time: at + 1 }
-  earlier = End { surface: step.surface, time }
+  made = Snapshot { surface: step.surface, time: at + 1 }
+  earlier = Snapshot { surface: step.surface, time }
   not has_shift(steps, at) and any part: Part {
     is_in_tolerance(steps, part) and lead(steps, part, made, earlier, facing.direction) > 0
   }
@@ -253,8 +269,8 @@ pub proof fn never_grows(plan: Plan, part: Part, surface: Surface, earlier: Int,
     lead(
       plan.steps,
       part,
-      End { surface, time: later },
-      End { surface, time: earlier },
+      Snapshot { surface, time: later },
+      Snapshot { surface, time: earlier },
       facing.direction,
     ) <= 0
   }

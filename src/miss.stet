@@ -2,8 +2,8 @@
 import ./history { History, Measurement, Version, is_current, is_history_of, is_real, stays_put }
 import ./length { Microns }
 import ./machining {
-  End, Part, grows_back, is_beyond_end, is_in_tolerance, last_tied, lead, misses_the_part, origin,
-  overhangs, stays_on_the_part,
+  Snapshot, Part, grows_back, is_beyond_part_end, is_in_tolerance, last_tied, lead, misses_the_part,
+  origin, overhangs, stays_on_the_part,
 }
 import ./plan { Direction, Plan, Step, Surface }
 import ./ruler { Ruler }
@@ -79,8 +79,12 @@ fn is_beyond(
 ) -> Bool {
   proved require ruler.steps == plan.steps and is_real(plan.steps, version)
   proved require at < plan.steps.size and are_current(plan, current, at)
-  claim result
-    == is_beyond_end(plan, End { surface: version.surface, time: version.born }, direction, at)
+  claim result == is_beyond_part_end(
+    plan,
+    Snapshot { surface: version.surface, time: version.born },
+    direction,
+    at,
+  )
 
   end = plan.outermost(direction)
   if plan.facings.get(end)?.direction != direction { return false }
@@ -144,9 +148,9 @@ spec fn is_true_of(plan: Plan, at: Int, reason: Reason) -> Bool {
   step = plan.steps.get(at) else return false
   match reason {
     :datum_beyond(direction) =>
-      is_beyond_end(plan, End { surface: step.datum, time: at }, direction, at)
+      is_beyond_part_end(plan, Snapshot { surface: step.datum, time: at }, direction, at)
     :made_beyond(direction) =>
-      is_beyond_end(plan, End { surface: step.surface, time: at + 1 }, direction, at)
+      is_beyond_part_end(plan, Snapshot { surface: step.surface, time: at + 1 }, direction, at)
     :grows(found) => grows_back(plan, at) and is_growth_of(plan, at, found)
   }
 }
@@ -156,8 +160,8 @@ spec fn is_growth_of(plan: Plan, at: Int, found: Growth) -> Bool {
   steps = plan.steps
   step = steps.get(at) else return false
   surface = step.surface
-  made = End { surface, time: found.made.born }
-  earlier = End { surface, time: found.earlier.born }
+  made = Snapshot { surface, time: found.made.born }
+  earlier = Snapshot { surface, time: found.earlier.born }
   is_current(steps, found.made, surface, at + 1)
     and is_last_tied(steps, found.earlier, surface, origin(steps, surface, at + 1), at)
     and plan.facings.get(surface)?.direction == found.faces

@@ -29,8 +29,8 @@ table verdict_color(verdict: Str) -> Color {
 }
 
 // `version` is the name of the line that the circle is on, and the number in it, as in "tip v2".
-data End { version: Text, is_hollow: Bool, has_head: Bool }
-data Arrow { label: Text, color: Color, left: End, right: End }
+data ArrowEnd { version: Text, is_hollow: Bool, has_head: Bool }
+data Arrow { label: Text, color: Color, left: ArrowEnd, right: ArrowEnd }
 
 fn middle(area: Area) -> Int { (area.left + area.right) / 2 }
 
@@ -45,7 +45,7 @@ fn line_behind(arrow: Element, ring: Area) -> Int {
   middle(bar)
 }
 
-fn read_end(card: Card, arrow: Element, version: Element) -> End {
+fn read_end(card: Card, arrow: Element, version: Element) -> ArrowEnd {
   ring = version.only("rect")
   area = ring.area()
   x = line_behind(arrow, area)
@@ -54,7 +54,7 @@ fn read_end(card: Card, arrow: Element, version: Element) -> End {
   expect card.figure.all("line").any(line => line.area().left == x)
   expect color_of(version.only("text")) != color_of(ring)
 
-  End {
+  ArrowEnd {
     version: "{name.text} v{version.only("text").text}",
     is_hollow: color_of(ring) == :white,
     has_head: arrow.all("path").any(head => {
@@ -98,8 +98,8 @@ fn read_arrows(card: Card) -> List<Arrow> {
 }
 
 // The version that `surface` has once `time` steps are done.
-fn expected_end(plan: Plan, surface: Surface, time: Int, has_head: Bool) -> End {
-  End {
+fn expected_end(plan: Plan, surface: Surface, time: Int, has_head: Bool) -> ArrowEnd {
+  ArrowEnd {
     version: model.version_name(plan, surface, time),
     is_hollow: plan.steps[time..].any(step => step.surface == surface),
     has_head,

@@ -9,7 +9,9 @@ import ./aims { are_extremes, fills_in, fills_in_step, is_free, is_on_aim, is_sk
 import ./differences { Differences }
 import ./history { History, Version, is_history_of, last_placed, stays_put }
 import ./length { Microns, Problem, Range }
-import ./machining { Part, are_tied, end_of, is_in_tolerance, measured, origin, position, size_of }
+import ./machining {
+  Part, are_tied, requirement_end, is_in_tolerance, measured, origin, position, size_of,
+}
 import ./plan { Direction, Plan, Requirement, Step, is_about }
 import ./ruler { Ruler }
 

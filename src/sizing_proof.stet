@@ -8,7 +8,7 @@ spec fn node_at(plan: Plan, surface: Int, time: Int) -> Int {
 }
 
 spec fn end_node(plan: Plan, requirement: Requirement, direction: Direction) -> Int {
-  end = end_of(plan, requirement, direction)
+  end = requirement_end(plan, requirement, direction)
   node_at(plan, end.surface, end.time)
 }
 
@@ -138,8 +138,8 @@ proof fn requirement_moves(
     == measured(plan, part, requirement) + end_move(plan, moves, requirement)
   claim is_in_tolerance(solved.steps, twin) == is_in_tolerance(plan.steps, part)
 
-  left = end_of(plan, requirement, :left)
-  right = end_of(plan, requirement, :right)
+  left = requirement_end(plan, requirement, :left)
+  right = requirement_end(plan, requirement, :right)
   version_moves(plan, solved, moves, part, twin, left.surface, left.time)
   version_moves(plan, solved, moves, part, twin, right.surface, right.time)
 }
@@ -233,8 +233,8 @@ proof fn written_sizes_fix_all(plan: Plan, requirements: [Requirement]) {
   require every requirement in requirements { is_about(plan, requirement) }
   claim every at in 0..requirements.size { is_skipped(plan, requirements, at) } by {
     // Both ends stay with the origin that they share.
-    left = end_of(plan, requirements[at], :left)
-    right = end_of(plan, requirements[at], :right)
+    left = requirement_end(plan, requirements[at], :left)
+    right = requirement_end(plan, requirements[at], :right)
     prove every change: Part {
       if is_free(plan, requirements, at, change) and are_tied(plan, requirements[at]) {
         measured(plan, change, requirements[at]) == 0
