@@ -6,7 +6,8 @@ import ./plan { Plan, Removal, Requirement, Surface }
 // A surface of the blank, plus each step's size times its factor, which is -1, 0 or 1.
 pub data Position { origin: Surface, factors: List<Int> }
 
-pub data Answer { left: Position, right: Position }
+// How far `right` lies to the right of `left`.
+pub data Distance { left: Position, right: Position }
 
 // Where each surface lies once `time` steps are done.
 pub fn positions(plan: Plan, time: Int) -> List<Position> {
@@ -29,38 +30,38 @@ pub fn requirements(plan: Plan) -> List<Requirement> {
     + plan.removals.map(each => Requirement.removal(each))
 }
 
-pub fn solve(plan: Plan, requirement: Requirement) -> Answer {
+pub fn measure(plan: Plan, requirement: Requirement) -> Distance {
   finished = positions(plan, plan.steps.size)
   match requirement {
-    :need(need) => Answer { left: finished[need.left], right: finished[need.right] }
+    :need(need) => Distance { left: finished[need.left], right: finished[need.right] }
     :removal(removal) => {
       moved = shift(plan, removal.cut)
-      if removal.faces is :left { moved } else { Answer { left: moved.right, right: moved.left } }
+      if removal.faces is :left { moved } else { Distance { left: moved.right, right: moved.left } }
     }
   }
 }
 
 // Where a step's surface lies just after it, less where it lay just before.
-pub fn shift(plan: Plan, at: Int) -> Answer {
+pub fn shift(plan: Plan, at: Int) -> Distance {
   surface = plan.steps[at].surface
-  Answer { left: positions(plan, at)[surface], right: positions(plan, at + 1)[surface] }
+  Distance { left: positions(plan, at)[surface], right: positions(plan, at + 1)[surface] }
 }
 
 // How much the dimension grows when that step's size does.
-pub fn Answer.factor(self, step: Int) -> Int { @right.factors[step] - @left.factors[step] }
+pub fn Distance.factor(self, step: Int) -> Int { @right.factors[step] - @left.factors[step] }
 
 // The steps that affect the dimension: back from the left end, and then forward to the right one.
-pub fn Answer.steps(self) -> List<Int> {
+pub fn Distance.steps(self) -> List<Int> {
   used = List.filled_by(@left.factors.size, at => Int(at)).filter(at => @factor(at) != 0)
   used.filter(at => @left.factors[at] != 0).reversed() + used.filter(at => @right.factors[at] != 0)
 }
 
-pub fn Answer.shared_count(self) -> Int {
+pub fn Distance.shared_count(self) -> Int {
   List.filled_by(@left.factors.size, at => @left.factors[at] * @right.factors[at]).sum()
 }
 
 // Returns none if the dimension depends on where the blank's surfaces happened to lie.
-pub fn Answer.worst_case(self, plan: Plan) -> Range? {
+pub fn Distance.worst_case(self, plan: Plan) -> Range? {
   if @left.origin != @right.origin { return none }
   var total = Range { low: 0, high: 0 }
   for at, step in plan.steps {
@@ -90,7 +91,7 @@ fn overshoots(requirement: Requirement, worst: Range) -> (i128, i128?) {
 }
 
 pub fn verdict(plan: Plan, requirement: Requirement) -> Str {
-  worst = solve(plan, requirement).worst_case(plan) else return "NO CHAIN"
+  worst = measure(plan, requirement).worst_case(plan) else return "NO CHAIN"
   (short, long) = overshoots(requirement, worst)
   if short <= 0 and (long else 0) <= 0 { "PASS" } else { "EXCEEDS" }
 }
@@ -145,11 +146,11 @@ pub fn step_name(plan: Plan, at: Int) -> Text {
   if plan.steps[at].source is :cut(operation) { "op {operation}" } else { "stock" }
 }
 
-pub fn Answer.caption(self, plan: Plan, at: Int) -> Text {
+pub fn Distance.caption(self, plan: Plan, at: Int) -> Text {
   "{if @factor(at) > 0 { "+" } else { "-" }} {step_name(plan, at)}"
 }
 
-pub fn Answer.cancellation(self) -> Text? {
+pub fn Distance.cancellation(self) -> Text? {
   if @shared_count() == 0 { return none }
   "{@shared_count().with_noun("shared step cancels", "shared steps cancel")}."
 }
@@ -178,9 +179,9 @@ pub fn title(plan: Plan, requirement: Requirement) -> Text {
 }
 
 pub fn explanation(plan: Plan, requirement: Requirement) -> Text {
-  answer = solve(plan, requirement)
-  worst = answer.worst_case(plan) else {
-    ends = [answer.left, answer.right].map(end => version_name(plan, end.origin, 0))
+  distance = measure(plan, requirement)
+  worst = distance.worst_case(plan) else {
+    ends = [distance.left, distance.right].map(end => version_name(plan, end.origin, 0))
     return "Nothing ties {ends[0]} to {ends[1]}."
   }
 
@@ -260,8 +261,8 @@ fn order_refusal(plan: Plan) -> Refusal? {
     left = named.last_where(
       each => each < right and finished[each].origin == finished[right].origin
     ) else continue
-    answer = Answer { left: finished[left], right: finished[right] }
-    if answer.worst_case(plan) is some(worst) and worst.high < 0 {
+    distance = Distance { left: finished[left], right: finished[right] }
+    if distance.worst_case(plan) is some(worst) and worst.high < 0 {
       at = plan.steps.find_last_where(step => step.surface == left or step.surface == right)
         else panic("only a step can tie two surfaces")
       message = "line {plan.steps[at].line}: `{plan.surfaces[right]}` is listed after "
@@ -310,7 +311,7 @@ fn passed_end(plan: Plan, time: Int, place: Position) -> Text? {
 }
 
 fn is_backward(plan: Plan, left: Position, right: Position) -> Bool {
-  Answer { left, right }.worst_case(plan) is some(worst) and worst.high < 0
+  Distance { left, right }.worst_case(plan) is some(worst) and worst.high < 0
 }
 
 fn growth_reason(plan: Plan, at: Int) -> Text? {
@@ -320,8 +321,8 @@ fn growth_reason(plan: Plan, at: Int) -> Text? {
 
   made = positions(plan, at + 1)[surface]
   for time in reverse 0..at {
-    answer = Answer { left: positions(plan, time)[surface], right: made }
-    worst = answer.worst_case(plan) else continue
+    distance = Distance { left: positions(plan, time)[surface], right: made }
+    worst = distance.worst_case(plan) else continue
     growth = if side is :right { worst.high } else { -worst.low }
     if growth <= 0 { return none }
     return "may find no metal, since `{version_name(plan, surface, at + 1)}` could lie "

@@ -115,14 +115,15 @@ fn expected_step(plan: Plan, at: Int, caption: Str, color: Color) -> Arrow {
 }
 
 fn expected_chain(plan: Plan, requirement: Requirement) -> List<Arrow> {
-  answer = model.solve(plan, requirement)
+  distance = model.measure(plan, requirement)
   color = verdict_color(model.verdict(plan, requirement))
-  var arrows = answer.steps().map(at => expected_step(plan, at, answer.caption(plan, at), color))
-  origins = [answer.left.origin, answer.right.origin].sorted()
+  var arrows =
+    distance.steps().map(at => expected_step(plan, at, distance.caption(plan, at), color))
+  origins = [distance.left.origin, distance.right.origin].sorted()
   if origins[0] != origins[1] {
     ends = origins.map(origin => expected_end(plan, origin, 0, false))
     gap = Arrow { label: "no link ?", color, left: ends[0], right: ends[1] }
-    arrows.insert(answer.left.factors.count(factor => factor != 0), gap)
+    arrows.insert(distance.left.factors.count(factor => factor != 0), gap)
   }
 
   arrows.insert(0, expected_requirement(plan, requirement))
@@ -175,7 +176,7 @@ test "the plan's card has every step, and just those of exceeding chains are red
 
   exceeding =
     model.requirements(plan).filter(requirement => model.verdict(plan, requirement) == "EXCEEDS")
-  red_steps = exceeding.flat_map(requirement => model.solve(plan, requirement).steps())
+  red_steps = exceeding.flat_map(requirement => model.measure(plan, requirement).steps())
   expect read_arrows(card) == List.filled_by(plan.steps.size, at => {
     expected_step(plan, at, model.step_name(plan, at), if red_steps.has(at) { :red } else { :dark })
   })
@@ -198,15 +199,15 @@ test "a requirement's card has its verdict, its chain and its notes" (sketch: Sk
     expect read_arrows(card) == expected_chain(plan, requirement)
     expect_joined(card.figure.all("g")[1..])
 
-    answer = model.solve(plan, requirement)
+    distance = model.measure(plan, requirement)
     var notes: List<(Text, Color)> = [("allowed     {model.allowed(requirement)}", :dark)]
-    if answer.worst_case(plan) is some(worst) {
+    if distance.worst_case(plan) is some(worst) {
       notes.push(("worst case  {model.range(worst)}", verdict_color(word)))
       expect_gauge(card.notes, model.limits(requirement), worst, verdict_color(word))
     }
 
     notes.push((model.explanation(plan, requirement), verdict_color(word)))
-    if answer.cancellation() is some(note) { notes.push((note, :dark)) }
+    if distance.cancellation() is some(note) { notes.push((note, :dark)) }
     expect card.notes.all("text").map(line => (line.text, color_of(line))) == notes
   }
 }

@@ -56,17 +56,17 @@ fn sections(plan: Plan) -> List<List<Text>> {
 }
 
 fn expected_section(plan: Plan, requirement: Requirement) -> List<Text> {
-  answer = model.solve(plan, requirement)
+  distance = model.measure(plan, requirement)
   var lines: List<Text> = ["{model.verdict(plan, requirement)}: {model.title(plan, requirement)}"]
-  for at in answer.steps() {
+  for at in distance.steps() {
     step = plan.steps[at]
     made = model.version_name(plan, step.surface, at + 1)
     datum = model.version_name(plan, step.datum, at)
-    lines.push("{answer.caption(plan, at)} {made} from {datum} {model.size(step.dimension)}")
+    lines.push("{distance.caption(plan, at)} {made} from {datum} {model.size(step.dimension)}")
   }
 
-  if answer.cancellation() is some(note) { lines.push(note) }
-  if answer.worst_case(plan) is some(worst) { lines.push("worst case {model.range(worst)}") }
+  if distance.cancellation() is some(note) { lines.push(note) }
+  if distance.worst_case(plan) is some(worst) { lines.push("worst case {model.range(worst)}") }
   lines.push("allowed {model.allowed(requirement)}")
   lines.push(model.explanation(plan, requirement))
   lines
@@ -127,7 +127,7 @@ test "any step of a chain can be loosened by the amount to spare, and no more" (
   for at, lines in sections(plan) {
     if not passes(plan, at) { continue }
     spare = amount_before("to", lines) else panic("a chain that passes has an amount to spare")
-    for step in model.solve(plan, model.requirements(plan)[at]).steps() {
+    for step in model.measure(plan, model.requirements(plan)[at]).steps() {
       expect passes(with_looser_step(plan, step, spare), at)
       expect not passes(with_looser_step(plan, step, spare + 1), at)
     }

@@ -7,8 +7,8 @@ fn expect_plain_algebra(plan: Plan) {
   positions = model.positions(plan, plan.steps.size)
   for left, from in tracked.finished {
     for right, to in tracked.finished {
-      answer = model.Answer { left: positions[left], right: positions[right] }
-      expect ruler.measure(from, to) == answer.worst_case(plan)
+      distance = model.Distance { left: positions[left], right: positions[right] }
+      expect ruler.measure(from, to) == distance.worst_case(plan)
     }
   }
 

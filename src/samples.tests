@@ -143,7 +143,7 @@ fn Sketch.with_removals(self, take plan: Plan) -> Plan {
 }
 
 fn Allowance.aimed(self, plan: Plan, removal: Removal) -> Removal {
-  worst = model.solve(plan, :removal(removal)).worst_case(plan) else Range { low: 100, high: 200 }
+  worst = model.measure(plan, :removal(removal)).worst_case(plan) else Range { low: 100, high: 200 }
   least = max(Int(worst.low) - @below, 0)
   Removal { ..removal, least, most: @above.map(above => max(least, Int(worst.high) + above)) }
 }
@@ -157,7 +157,7 @@ fn can_be_stock(plan: Plan, at: Int) -> Bool {
 }
 
 fn Wish.aimed(self, plan: Plan, requirement: Need) -> Dimension {
-  worst = model.solve(plan, :need(requirement)).worst_case(plan) else return requirement.dimension
+  worst = model.measure(plan, :need(requirement)).worst_case(plan) else return requirement.dimension
   nominal = requirement.dimension.nominal
   lower = Int(worst.low) - @below - nominal
   Dimension { nominal, lower, upper: max(lower, Int(worst.high) + @above - nominal) }

@@ -37,9 +37,9 @@ fn System.size(self, step: Int) -> i128? {
 }
 
 fn aim(plan: Plan, requirement: Requirement) -> Equation? {
-  answer = model.solve(plan, requirement)
-  worst = try answer.worst_case(plan)
-  factors = List.filled_by(plan.steps.size, at => answer.factor(at))
+  distance = model.measure(plan, requirement)
+  worst = try distance.worst_case(plan)
+  factors = List.filled_by(plan.steps.size, at => distance.factor(at))
   var nominal: i128 = 0
   for at, step in plan.steps { nominal += i128(step.dimension.nominal) * factors[at] }
 

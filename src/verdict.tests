@@ -32,12 +32,12 @@ fn expect_plain_algebra(plan: Plan) {
   analysis = analyze(plan)
   for at, requirement in model.requirements(plan) {
     finding = analysis.findings[at]
-    answer = model.solve(plan, requirement)
-    expect finding.verdict.worst_case() == answer.worst_case(plan)
+    distance = model.measure(plan, requirement)
+    expect finding.verdict.worst_case() == distance.worst_case(plan)
     expect (finding.verdict is :passes(_)) == (model.verdict(plan, requirement) == "PASS")
     expect finding.chain.path().map(link => (Int(link.step), if link.adds { 1 } else { -1 }))
-      == answer.steps().map(step => (step, answer.factor(step)))
-    expect finding.chain.canceled_steps(analysis.history) == answer.shared_count()
+      == distance.steps().map(step => (step, distance.factor(step)))
+    expect finding.chain.canceled_steps(analysis.history) == distance.shared_count()
   }
 }
 
