@@ -124,14 +124,15 @@ pub spec fn moves_one_way(steps: [Step], time: Int) -> Bool {
 }
 
 // Whether step `at` could shift its surface the way that it faces, where there's no metal.
-pub spec fn can_add_metal(plan: Plan, at: Int) -> Bool {
+pub spec fn can_move_outward(plan: Plan, at: Int) -> Bool {
   step = plan.steps.get(at) else return false
   plan.facings.get(step.surface) is some(facing) and can_move(plan.steps, at, facing.direction)
 }
 
-// None of the first `time` steps is a cut that may find no metal.
-pub spec fn finds_metal(plan: Plan, time: Int) -> Bool {
-  moves_one_way(plan.steps, time) and every at in 0..time { not can_add_metal(plan, at) }
+// In the first `time` steps, each surface's shifts go one way, and not the way that it faces. This
+// says nothing of a cut with no shift, which `grows_back` covers.
+pub spec fn has_no_wrong_shift(plan: Plan, time: Int) -> Bool {
+  moves_one_way(plan.steps, time) and every at in 0..time { not can_move_outward(plan, at) }
 }
 
 // A surface that no need names may have been cut off the part.
@@ -252,7 +253,7 @@ pub spec fn stays_on_the_part(plan: Plan, time: Int) -> Bool {
 }
 
 pub spec fn is_machinable(plan: Plan) -> Bool {
-  finds_metal(plan, plan.steps.size)
+  has_no_wrong_shift(plan, plan.steps.size)
     and is_in_order(plan, plan.surfaces.size)
     and stays_on_the_part(plan, plan.steps.size)
 }

@@ -1,4 +1,4 @@
-// Finds the first cut that misses the part.
+// Finds the first cut that misses the part, by lying beyond one of its ends or by growing back.
 import ./history { History, Measurement, Version, is_current, is_history_of, is_real, stays_put }
 import ./length { Microns }
 import ./machining {
@@ -24,7 +24,7 @@ type PastTies = Map<(Surface, Surface), Version>
 pub fn first(plan: Plan, tracked: History, ruler: Ruler) -> Miss? {
   proved require is_history_of(plan, tracked) and ruler.steps == plan.steps
   claim (result is none) == stays_on_the_part(plan, plan.steps.size)
-  claim if result is some(found) { is_first_miss(plan, found) }
+  claim if result is some(found) { is_first(plan, found) }
 
   var current = history.blank(plan), past = PastTies()
   for at, step in plan.steps {
@@ -138,7 +138,7 @@ spec fn is_last_tied(steps: [Step], version: Version, surface: Int, base: Int, t
 }
 
 // This cut misses the part for the reason that's given, and none before it does for any.
-pub spec fn is_first_miss(plan: Plan, found: Miss) -> Bool {
+pub spec fn is_first(plan: Plan, found: Miss) -> Bool {
   stays_on_the_part(plan, found.cut)
     and misses_the_part(plan, found.cut)
     and is_true_of(plan, found.cut, found.reason)

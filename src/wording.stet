@@ -1,12 +1,14 @@
 // The words that the report and the picture share, so that the two can't disagree, and the refusals
 // that take their place.
-import ./fault { AirCut, Fault, Reversal }
+import ./fault { Fault }
 import ./length { Limits, Range, millimeters }
 import ./margin { long_by, short_by, spare }
 import ./miss { Miss }
 import ./plan { Direction, Plan, Source }
+import ./reversal { Reversal }
 import ./sizing { Unsolved }
 import ./verdict { Analysis, Finding, Verdict }
+import ./wrong_shift { WrongShift }
 
 pub fn verdict_label(verdict: Verdict) -> Str {
   claim (result == "PASS") == (verdict is :passes(_))
@@ -103,13 +105,13 @@ pub fn size_refusal(unsolved: Unsolved) -> Text {
 // Says why a plan can't be machined, beginning with the line at fault.
 pub fn refusal(plan: Plan, fault: Fault) -> Text {
   match fault {
-    :air_cut(found) => air_cut_refusal(plan, found)
+    :wrong_shift(found) => wrong_shift_refusal(plan, found)
     :reversal(found) => reversal_refusal(plan, found)
     :miss(found) => miss_refusal(plan, found)
   }
 }
 
-fn air_cut_refusal(plan: Plan, found: AirCut) -> Text {
+fn wrong_shift_refusal(plan: Plan, found: WrongShift) -> Text {
   step = plan.steps[found.cut]
   lines = found.links.reversed().map(link => "{plan.steps[link.step].line}")
   var text = "line {step.line}: {source_label(step.source)} on `{plan.surfaces[step.surface]}` "

@@ -7,7 +7,7 @@ import ../plan { Plan }
 import ../report
 import ../samples
 import ../verdict
-import ./messages { cut_beyond, grows_back, left_open, no_metal, out_of_order }
+import ./messages { cut_beyond, grows_back, left_open, out_of_order, wrong_shift }
 import ./tool { complaint, expect_refused, with_tool }
 
 // Takes out each step that's refused in turn, as a planner might, until the plan is accepted.
@@ -49,7 +49,7 @@ test "a cut is refused for missing the part just when plain algebra says so" (
   })
 }
 
-test "a mistake in reading a line comes before a cut that may find no metal" with scenarios {
+test "a mistake in reading a line comes before a wrong shift" with scenarios {
   with_tool(() => {
     expect complaint("cut 10 b from a 40 ±1\ncut 20 b from a 40 ±1\ncut 30 c from a 5 -6/-7")
       == "line 4: the size's upper limit is below zero"
@@ -58,11 +58,11 @@ test "a mistake in reading a line comes before a cut that may find no metal" wit
 
 test "the first size at fault comes after mistakes in reading, and before shifts" with scenarios {
   with_tool(() => {
-    air_cut = "cut 10 b from a 40 ±1\ncut 20 b from a 40 ±1\n"
+    overlap = "cut 10 b from a 40 ±1\ncut 20 b from a 40 ±1\n"
     open = "cut 30 c from a ? ±1\n"
     negative = "cut 40 b from a ? +2/+1\n"
-    expect complaint(air_cut + open + negative) == left_open(4, "op 30 on `c`")
-    expect complaint(air_cut + negative + open)
+    expect complaint(overlap + open + negative) == left_open(4, "op 30 on `c`")
+    expect complaint(overlap + negative + open)
       .starts_with("line 4: the size of op 40 on `b` comes out as -1.500")
     expect complaint(open + "cut 50 c from a ? -1/+1")
       == "line 3: " + length.Problem.reversed_limits.message
@@ -70,7 +70,7 @@ test "the first size at fault comes after mistakes in reading, and before shifts
   })
 }
 
-test "a cut that may find no metal comes before a contradiction in the order" with scenarios {
+test "a wrong shift comes before a contradiction in the order" with scenarios {
   plan = """
     surfaces a b c
     cut 10 b from a 10 ±0.01
@@ -81,7 +81,7 @@ test "a cut that may find no metal comes before a contradiction in the order" wi
     need a to c 5 ±0.02
     """
   with_tool(() => {
-    expect_refused(plan, no_metal(4, "op 30 on `c`", "-0.015 to 0.015", "3 and 4"))
+    expect_refused(plan, wrong_shift(4, "op 30 on `c`", "-0.015 to 0.015", "3 and 4"))
     expect_refused(plan.replace("cut 30", "// cut 30"), out_of_order(5, "c", "b"))
   })
 }

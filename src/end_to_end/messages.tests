@@ -4,7 +4,7 @@ pub fn left_open(line: Int, step: Str) -> Text {
   "line {line}: the size of {step} is left open, since the needs and removals don't fix it"
 }
 
-pub fn no_metal(line: Int, cut: Str, shift: Str, lines: Str) -> Text {
+pub fn wrong_shift(line: Int, cut: Str, shift: Str, lines: Str) -> Text {
   "line {line}: {cut} may find no metal, since a surface can only move one way. "
     + "Its shift to the right is {shift}, which adds up from lines {lines}."
 }

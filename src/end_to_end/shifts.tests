@@ -1,6 +1,6 @@
 // Cuts that are refused for the way that they could move their surface.
 import server/scenarios { CommandResult, run_command }
-import ./messages { no_metal }
+import ./messages { wrong_shift }
 import ./tool { complaint, expect_refused, with_tool }
 
 fn seat_plan(rough_size: Str) -> Text {
@@ -18,7 +18,7 @@ test "a finishing cut that overlaps the roughing cut is refused" with scenarios 
   with_tool(
     () => expect_refused(
       "surfaces a b\ncut 10 b from a 40.05 ±0.2\ncut 20 b from a 40 ±0.01\nneed a to b 40 ±0.02\n",
-      no_metal(3, "op 20 on `b`", "-0.260 to 0.160", "2 and 3"),
+      wrong_shift(3, "op 20 on `b`", "-0.260 to 0.160", "2 and 3"),
     )
   )
 }
@@ -34,7 +34,7 @@ test "a cut that goes back the other way is refused" with scenarios {
   with_tool(
     () => expect_refused(
       plan,
-      no_metal(4, "op 20 on `b`", "0.140 to 0.260", "3 and 4") + " The cut on line 3 goes left.",
+      wrong_shift(4, "op 20 on `b`", "0.140 to 0.260", "3 and 4") + " The cut on line 3 goes left.",
     )
   )
 }
@@ -59,7 +59,7 @@ test "a shift may reach zero once shared steps cancel, but not cross it" with sc
       == CommandResult { exit_code: 0, stdout: report }
     expect_refused(
       seat_plan("29.841"),
-      no_metal(5, "op 40 on `seat`", "-0.319 to 0.001", "3, 4 and 5"),
+      wrong_shift(5, "op 40 on `seat`", "-0.319 to 0.001", "3, 4 and 5"),
     )
   })
 }
@@ -71,7 +71,7 @@ test "a cut that leaves its surface where it was sets no direction" with scenari
     expect complaint(
       start + "cut 30 b from a 41 ±0\ncut 40 b from a 42 ±0\ncut 50 b from a 42 ±0.001"
     )
-      == no_metal(6, "op 50 on `b`", "-0.001 to 0.001", "5 and 6")
+      == wrong_shift(6, "op 50 on `b`", "-0.001 to 0.001", "5 and 6")
         + " The cut on line 4 goes right."
   })
 }
@@ -81,14 +81,15 @@ test "an untied cut has no shift, and the surface keeps its direction past it" w
     start = "cut 10 b from a 41 ±0\ncut 20 b from a 40 ±0\ncut 30 b from c 5 ±9\n"
     expect complaint(start) == ""
     expect complaint(start + "cut 40 b from a 40 ±0\ncut 50 b from a 40.001 ±0")
-      == no_metal(6, "op 50 on `b`", "0.001 to 0.001", "5 and 6") + " The cut on line 3 goes left."
+      == wrong_shift(6, "op 50 on `b`", "0.001 to 0.001", "5 and 6")
+        + " The cut on line 3 goes left."
   })
 }
 
 test "a first cut has a shift if it's tied to the blank's surface that it replaces" with scenarios {
   with_tool(() => {
     expect complaint("cut 10 b from a 40 ±0.1\n\n// Turn it over.\ncut 20 a from b 40 ±0")
-      == no_metal(5, "op 20 on `a`", "-0.100 to 0.100", "2 and 5")
+      == wrong_shift(5, "op 20 on `a`", "-0.100 to 0.100", "2 and 5")
   })
 }
 
@@ -103,7 +104,7 @@ test "a cut that could move its surface the way it faces is refused" with scenar
   with_tool(
     () => expect_refused(
       plan,
-      no_metal(4, "op 10 on `b`", "1.490 to 2.510", "3 and 4")
+      wrong_shift(4, "op 10 on `b`", "1.490 to 2.510", "3 and 4")
         + " The surface faces right, as line 2 says.",
     )
   )
@@ -115,7 +116,7 @@ test "a surface with a side may stay where it is, or be cut with no shift" with 
     expect complaint(start + "cut 10 a from b 29.5 ±0") == ""
     expect complaint(start + "cut 10 a from c 99 ±0") == ""
     expect complaint(start + "cut 10 a from b 29.501 ±0")
-      == no_metal(4, "op 10 on `a`", "-0.001 to 0.999", "3 and 4")
+      == wrong_shift(4, "op 10 on `a`", "-0.001 to 0.999", "3 and 4")
         + " The surface faces left, as line 2 says."
   })
 }
