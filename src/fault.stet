@@ -1,11 +1,10 @@
 // Finds the first reason why a plan can't be machined as it's written. Each kind of fault has a
 // module, with a `first` that finds it and an `is_first` that says what's true of the one found.
-import ./history
 import ./machining { has_no_wrong_shift, is_in_order, is_machinable }
 import ./miss { Miss }
 import ./plan { Plan }
 import ./reversal { Reversal }
-import ./ruler { Ruler }
+import ./survey { Survey }
 import ./wrong_shift { WrongShift }
 
 pub type Fault = wrong_shift(WrongShift) | reversal(Reversal) | miss(Miss)
@@ -23,9 +22,8 @@ pub fn find(plan: Plan) -> Fault? {
       and miss.is_first(plan, found)
   }
 
-  tracked = history.track(plan)
-  ruler = Ruler(plan, tracked)
-  if wrong_shift.first(plan, tracked, ruler) is some(found) { return :wrong_shift(found) }
-  if reversal.first(plan, tracked, ruler) is some(found) { return :reversal(found) }
-  :miss(try miss.first(plan, tracked, ruler))
+  survey = Survey(plan)
+  if wrong_shift.first(survey) is some(found) { return :wrong_shift(found) }
+  if reversal.first(survey) is some(found) { return :reversal(found) }
+  :miss(try miss.first(survey))
 }

@@ -1,18 +1,18 @@
 // Finds the first cut that misses the part, by lying beyond one of its ends or by growing back.
-import ./history { History, Measurement, Version, is_current, is_history_of, is_real, stays_put }
+import ./history { Measurement, Version, is_current, is_real, stays_put }
 import ./length { Microns }
 import ./machining {
-  Snapshot, Part, grows_back, is_beyond_part_end, is_in_tolerance, last_tied, lead, misses_the_part,
+  Part, Snapshot, grows_back, is_beyond_part_end, is_in_tolerance, last_tied, lead, misses_the_part,
   origin, overhangs, stays_on_the_part,
 }
 import ./plan { Direction, Plan, Step, Surface }
-import ./ruler { Ruler }
+import ./survey { Survey }
 
 // `made` could lie as much as `amount` beyond `earlier`, the way that their surface `faces`.
 pub data Growth { made: Version, earlier: Version, faces: Direction, amount: Microns }
 
 pub type Reason =
-  | datum_beyond(Direction)  // the cut's datum is always beyond the end on that direction
+  | datum_beyond(Direction)  // the cut's datum is always beyond the end in that direction
   | made_beyond(Direction)   // the version that it makes is
   | grows(Growth)
 
@@ -21,11 +21,11 @@ pub data Miss { cut: Size, reason: Reason }
 // For a surface, and a surface of the blank that it's been tied to, its last version that was.
 type PastTies = Map<(Surface, Surface), Version>
 
-pub fn first(plan: Plan, tracked: History, ruler: Ruler) -> Miss? {
-  proved require is_history_of(plan, tracked) and ruler.steps == plan.steps
-  claim (result is none) == stays_on_the_part(plan, plan.steps.size)
-  claim if result is some(found) { is_first(plan, found) }
+pub fn first(survey: Survey) -> Miss? {
+  claim (result is none) == stays_on_the_part(survey.plan, survey.plan.steps.size)
+  claim if result is some(found) { is_first(survey.plan, found) }
 
+  plan = survey.plan
   var current = history.blank(plan), past = PastTies()
   for at, step in plan.steps {
     invariant are_current(plan, current, at)
@@ -33,19 +33,15 @@ pub fn first(plan: Plan, tracked: History, ruler: Ruler) -> Miss? {
     invariant stays_on_the_part(plan, at)
 
     if step.source is :cut(_) {
-      if overhang(plan, tracked, ruler, current, at) is some(reason) {
-        return Miss { cut: at, reason }
-      }
+      if overhang(survey, current, at) is some(reason) { return Miss { cut: at, reason } }
 
-      if growth(plan, tracked, ruler, past, at) is some(found) {
-        return Miss { cut: at, reason: :grows(found) }
-      }
+      if growth(survey, past, at) is some(found) { return Miss { cut: at, reason: :grows(found) } }
     }
 
-    Measurement { made, replaced, .. } = tracked.measurements[at]
+    Measurement { made, replaced, .. } = survey.history.measurements[at]
     proof stays_put(plan.steps, step.surface, at)
-    base = ruler.origin(replaced)
-    if base != ruler.origin(made) { past[(step.surface, base)] = replaced }
+    base = survey.ruler.origin(replaced)
+    if base != survey.ruler.origin(made) { past[(step.surface, base)] = replaced }
     current[step.surface] = made
   }
 
@@ -53,63 +49,63 @@ pub fn first(plan: Plan, tracked: History, ruler: Ruler) -> Miss? {
 }
 
 // `current` has each surface's version just before the cut.
-fn overhang(plan: Plan, tracked: History, ruler: Ruler, current: [Version], at: Size) -> Reason? {
-  proved require is_history_of(plan, tracked) and ruler.steps == plan.steps
-  proved require at < plan.steps.size and are_current(plan, current, at)
-  claim (result is not none) == overhangs(plan, at)
-  claim if result is some(reason) { is_true_of(plan, at, reason) }
+fn overhang(survey: Survey, current: [Version], at: Size) -> Reason? {
+  proved require at < survey.plan.steps.size and are_current(survey.plan, current, at)
+  claim (result is not none) == overhangs(survey.plan, at)
+  claim if result is some(reason) { is_true_of(survey.plan, at, reason) }
 
-  Measurement { datum, made, .. } = tracked.measurements[at]
-  proof stays_put(plan.steps, datum.surface, at)
-  if is_beyond(plan, ruler, current, at, datum, :left) { return :datum_beyond(:left) }
-  if is_beyond(plan, ruler, current, at, datum, :right) { return :datum_beyond(:right) }
-  if is_beyond(plan, ruler, current, at, made, :left) { return :made_beyond(:left) }
-  if is_beyond(plan, ruler, current, at, made, :right) { return :made_beyond(:right) }
+  Measurement { datum, made, .. } = survey.history.measurements[at]
+  proof stays_put(survey.plan.steps, datum.surface, at)
+  if is_beyond(survey, current, at, datum, :left) { return :datum_beyond(:left) }
+  if is_beyond(survey, current, at, datum, :right) { return :datum_beyond(:right) }
+  if is_beyond(survey, current, at, made, :left) { return :made_beyond(:left) }
+  if is_beyond(survey, current, at, made, :right) { return :made_beyond(:right) }
   none
 }
 
 // Whether `version` is beyond the end in that direction, on every part.
 fn is_beyond(
-  plan: Plan,
-  ruler: Ruler,
+  survey: Survey,
   current: [Version],
   at: Size,
   version: Version,
   direction: Direction,
 ) -> Bool {
-  proved require ruler.steps == plan.steps and is_real(plan.steps, version)
-  proved require at < plan.steps.size and are_current(plan, current, at)
+  proved require is_real(survey.plan.steps, version)
+  proved require at < survey.plan.steps.size and are_current(survey.plan, current, at)
   claim result == is_beyond_part_end(
-    plan,
+    survey.plan,
     Snapshot { surface: version.surface, time: version.born },
     direction,
     at,
   )
 
+  plan = survey.plan
   end = plan.outermost(direction)
   if plan.facings.get(end)?.direction != direction { return false }
   proof stays_put(plan.steps, end, at)
-  gap = ruler.measure(current[end], version) else return false
+  gap = survey.ruler.measure(current[end], version) else return false
   if direction is :left { gap.high < 0 } else { gap.low > 0 }
 }
 
 // Returns none for a cut with a shift, which is judged by that.
-fn growth(plan: Plan, tracked: History, ruler: Ruler, past: PastTies, at: Size) -> Growth? {
-  proved require is_history_of(plan, tracked) and ruler.steps == plan.steps
-  proved require at < plan.steps.size and plan.steps[at].source is :cut(_)
-  proved require are_past_ties(plan.steps, past, at)
-  claim (result is not none) == grows_back(plan, at)
-  claim if result is some(found) { is_growth_of(plan, at, found) }
+fn growth(survey: Survey, past: PastTies, at: Size) -> Growth? {
+  proved require at < survey.plan.steps.size and survey.plan.steps[at].source is :cut(_)
+  proved require are_past_ties(survey.plan.steps, past, at)
+  claim (result is not none) == grows_back(survey.plan, at)
+  claim if result is some(found) { is_growth_of(survey.plan, at, found) }
 
-  Measurement { made, replaced, .. } = tracked.measurements[at]
+  plan = survey.plan
+  Measurement { made, replaced, .. } = survey.history.measurements[at]
   proof stays_put(plan.steps, made.surface, at)
-  base = ruler.origin(made)
-  if base == ruler.origin(replaced) { return none }
+  base = survey.ruler.origin(made)
+  if base == survey.ruler.origin(replaced) { return none }
 
   faces = (try plan.facings.get(made.surface)).direction
   earlier = try past.get((made.surface, base))
   proof stays_put(plan.steps, made.surface, last_tied(plan.steps, made.surface, base, at) else 0)
-  gap = ruler.measure(earlier, made) else panic("both are tied to the same surface of the blank")
+  gap = survey.ruler.measure(earlier, made)
+    else panic("both are tied to the same surface of the blank")
   amount = if faces is :left { -gap.low } else { gap.high }
   if amount > 0 { Growth { made, earlier, faces, amount } } else { none }
 }

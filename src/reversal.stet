@@ -1,23 +1,24 @@
 // Finds the first two surfaces whose sizes contradict the order that they're listed in.
-import ./history { History, is_history_of, last_placed, stays_put }
+import ./history { last_placed, stays_put }
 import ./machining { are_neighbors, are_reversed, hangs_from, is_in_order, is_needed }
 import ./plan { Plan, Surface }
-import ./ruler { Ruler }
+import ./survey { Survey }
 
 // `right` is listed after `left`, but always ends up left of it. `step` is the last to place
 // either.
 pub data Reversal { left: Surface, right: Surface, step: Size }
 
-pub fn first(plan: Plan, tracked: History, ruler: Ruler) -> Reversal? {
-  proved require is_history_of(plan, tracked) and ruler.steps == plan.steps
-  claim (result is none) == is_in_order(plan, plan.surfaces.size)
-  claim if result is some(found) { is_first(plan, found) }
+pub fn first(survey: Survey) -> Reversal? {
+  claim (result is none) == is_in_order(survey.plan, survey.plan.surfaces.size)
+  claim if result is some(found) { is_first(survey.plan, found) }
 
+  plan = survey.plan
+  finished = survey.history.finished
   needed = needed_surfaces(plan)
 
   // For each surface of the blank, the last needed surface so far that's tied to it.
   var nearest = Map<Surface, Surface>()
-  for right, version in tracked.finished {
+  for right, version in finished {
     invariant is_in_order(plan, right)
     invariant every base: Surface {
       if nearest.get(base) is some(left) {
@@ -31,9 +32,9 @@ pub fn first(plan: Plan, tracked: History, ruler: Ruler) -> Reversal? {
 
     if not needed.has(right) { continue }
     proof stays_put(plan.steps, right, plan.steps.size)
-    base = ruler.origin(version)
-    if nearest.get(base) is some(left) and is_always_left(plan, tracked, ruler, right, left) {
-      return Reversal { left, right, step: max(tracked.finished[left].born, version.born) - 1 }
+    base = survey.ruler.origin(version)
+    if nearest.get(base) is some(left) and is_always_left(survey, right, left) {
+      return Reversal { left, right, step: max(finished[left].born, version.born) - 1 }
     }
 
     nearest[base] = right
@@ -51,20 +52,15 @@ fn needed_surfaces(plan: Plan) -> Set<Surface> {
 }
 
 // Whether `surface` ends up left of `other`, to which it's tied, on every part.
-fn is_always_left(
-  plan: Plan,
-  tracked: History,
-  ruler: Ruler,
-  surface: Surface,
-  other: Surface,
-) -> Bool {
-  proved require is_history_of(plan, tracked) and ruler.steps == plan.steps
-  proved require other < surface < plan.surfaces.size and are_neighbors(plan, other, surface)
-  claim result == are_reversed(plan.steps, other, surface)
+fn is_always_left(survey: Survey, surface: Surface, other: Surface) -> Bool {
+  proved require other < surface < survey.plan.surfaces.size
+  proved require are_neighbors(survey.plan, other, surface)
+  claim result == are_reversed(survey.plan.steps, other, surface)
 
-  proof stays_put(plan.steps, surface, plan.steps.size)
-  proof stays_put(plan.steps, other, plan.steps.size)
-  ruler.measure(tracked.finished[other], tracked.finished[surface]) is some(gap) and gap.high < 0
+  proof stays_put(survey.plan.steps, surface, survey.plan.steps.size)
+  proof stays_put(survey.plan.steps, other, survey.plan.steps.size)
+  finished = survey.history.finished
+  survey.ruler.measure(finished[other], finished[surface]) is some(gap) and gap.high < 0
 }
 
 // The two really are reversed, and no neighbors before them are.

@@ -20,6 +20,7 @@ pub type Ruler {
   claim are_offsets(@steps, @offsets, @steps.size) and are_origins(@steps, @origins, @steps.size)
 
 pub fn Ruler.new(plan: Plan, tracked: History) -> Ruler {
+  from plan
   proved require is_history_of(plan, tracked)
   claim result.steps == plan.steps
 

@@ -1,13 +1,13 @@
 // Finds the first cut whose shift could be the way that its surface faces, or could leave that
 // surface having moved both ways.
 import ./chain { Link, runs_back, stack }
-import ./history { History, is_history_of, stays_put }
+import ./history { stays_put }
 import ./length { Range }
 import ./machining {
   Part, can_move, can_move_outward, has_no_wrong_shift, has_shift, is_in_tolerance,
 }
 import ./plan { Direction, Facing, Plan, Step }
-import ./ruler { Ruler }
+import ./survey { Survey }
 
 // A cut, and a way that it could shift its surface.
 pub data Move { cut: Size, direction: Direction }
@@ -15,16 +15,17 @@ pub data Move { cut: Size, direction: Direction }
 // `links` add up to the cut's shift, and `earlier` went the other way.
 pub data WrongShift { cut: Size, shift: Range, links: List<Link>, earlier: Move? }
 
-pub fn first(plan: Plan, tracked: History, ruler: Ruler) -> WrongShift? {
-  proved require is_history_of(plan, tracked) and ruler.steps == plan.steps
-  claim (result is none) == has_no_wrong_shift(plan, plan.steps.size)
-  claim if result is some(found) { is_first(plan, found) }
+pub fn first(survey: Survey) -> WrongShift? {
+  claim (result is none) == has_no_wrong_shift(survey.plan, survey.plan.steps.size)
+  claim if result is some(found) { is_first(survey.plan, found) }
+
+  plan = survey.plan
 
   // The first cut that could move a surface sets its direction.
   var first_moves: List<Move?> = List.filled(plan.surfaces.size, none)
   for at, step in plan.steps {
-    invariant every surface, first in first_moves {
-      if first is some(move) { move.cut < at and is_move_of(plan.steps, move, surface) }
+    invariant every surface, known in first_moves {
+      if known is some(move) { move.cut < at and is_move_of(plan.steps, move, surface) }
     }
 
     invariant every cut in 0..at {
@@ -32,12 +33,12 @@ pub fn first(plan: Plan, tracked: History, ruler: Ruler) -> WrongShift? {
         and not can_move_outward(plan, cut)
     }
 
-    shift = shift_of(plan, tracked, ruler, at) else continue
+    shift = shift_of(survey, at) else continue
     earlier = first_moves[step.surface]
     goes_left = shift.low < 0 or earlier?.direction is some(:left)
     goes_right = shift.high > 0 or earlier?.direction is some(:right)
     if (goes_left and goes_right) or goes_outward(shift, plan.facings.get(step.surface)) {
-      return WrongShift { cut: at, shift, links: links_of_shift(plan, tracked, at), earlier }
+      return WrongShift { cut: at, shift, links: links_of_shift(survey, at), earlier }
     }
 
     if earlier is none and (goes_left or goes_right) {
@@ -61,26 +62,29 @@ fn goes_outward(shift: Range, facing: Facing?) -> Bool {
 }
 
 // Returns none for stock, and for a cut whose two versions aren't tied together.
-fn shift_of(plan: Plan, tracked: History, ruler: Ruler, at: Size) -> Range? {
-  proved require is_history_of(plan, tracked) and ruler.steps == plan.steps and at < plan.steps.size
-  claim (result is not none) == has_shift(plan.steps, at)
-  claim if result is some(shift) { is_exact_shift(plan.steps, at, shift) }
-  claim can_move(plan.steps, at, :left) == (result is some(shift) and shift.low < 0)
-  claim can_move(plan.steps, at, :right) == (result is some(shift) and shift.high > 0)
+fn shift_of(survey: Survey, at: Size) -> Range? {
+  proved require at < survey.plan.steps.size
+  claim (result is not none) == has_shift(survey.plan.steps, at)
+  claim if result is some(shift) { is_exact_shift(survey.plan.steps, at, shift) }
+  claim can_move(survey.plan.steps, at, :left) == (result is some(shift) and shift.low < 0)
+  claim can_move(survey.plan.steps, at, :right) == (result is some(shift) and shift.high > 0)
 
-  if plan.steps[at].source is :stock { return none }
-  proof stays_put(plan.steps, plan.steps[at].surface, at)
-  ruler.measure(tracked.measurements[at].replaced, tracked.measurements[at].made)
+  steps = survey.plan.steps
+  if steps[at].source is :stock { return none }
+  proof stays_put(steps, steps[at].surface, at)
+  measurement = survey.history.measurements[at]
+  survey.ruler.measure(measurement.replaced, measurement.made)
 }
 
 // A chain can be as long as the plan, so it's only traced for the cut that's refused.
-fn links_of_shift(plan: Plan, tracked: History, at: Size) -> List<Link> {
-  proved require is_history_of(plan, tracked) and has_shift(plan.steps, at)
-  claim add_up_to_shift(plan.steps, result, at)
+fn links_of_shift(survey: Survey, at: Size) -> List<Link> {
+  proved require has_shift(survey.plan.steps, at)
+  claim add_up_to_shift(survey.plan.steps, result, at)
 
+  plan = survey.plan
   proof stays_put(plan.steps, plan.steps[at].surface, at)
-  measurement = tracked.measurements[at]
-  chain.between(plan, tracked, measurement.replaced, measurement.made).links
+  measurement = survey.history.measurements[at]
+  chain.between(plan, survey.history, measurement.replaced, measurement.made).links
 }
 
 // With this cut, and not before it, a surface could move both ways or the way that it faces. All
