@@ -16,7 +16,7 @@ pub data History { measurements: List<Measurement>, finished: List<Version> }
 pub fn track(plan: Plan) -> History {
   claim is_history_of(plan, result)
 
-  var current = blank(plan)
+  var current = List.filled_by(plan.surfaces.size, surface => Version.initial(surface))
   var measurements = List<Measurement>()
   for at, step in plan.steps {
     invariant every surface in 0..current.size {
@@ -32,11 +32,6 @@ pub fn track(plan: Plan) -> History {
   }
 
   History { measurements, finished: current }
-}
-
-// Returns each surface's version before any step.
-pub fn blank(plan: Plan) -> List<Version> {
-  List.filled_by(plan.surfaces.size, surface => Version { surface, number: 0, born: 0 })
 }
 
 // Returns the versions at a requirement's left end and at its right end.
@@ -63,6 +58,9 @@ pub fn ends(plan: Plan, tracked: History, requirement: Requirement) -> (Version,
     }
   }
 }
+
+// Returns a surface's version before any step.
+pub fn Version.initial(surface: Surface) -> Version { Version { surface, number: 0, born: 0 } }
 
 // Counts the steps that lead from the blank to this version.
 pub fn Version.depth(self, measurements: [Measurement]) -> Size {

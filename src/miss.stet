@@ -3,7 +3,7 @@ import ./history { Measurement, Version, is_current, is_real, stays_put }
 import ./length { Microns }
 import ./machining {
   Part, Snapshot, grows_back, is_beyond_part_end, is_in_tolerance, last_tied, lead, misses_the_part,
-  origin, overhangs, stays_on_the_part,
+  origin, outermost, overhangs, stays_on_the_part,
 }
 import ./plan { Direction, Plan, Step, Surface }
 import ./survey { Survey }
@@ -18,6 +18,9 @@ pub type Reason =
 
 pub data Miss { cut: Size, reason: Reason }
 
+// The versions of the first and the last surface. Each is an end of the part if it faces outward.
+data Outermost { left: Version, right: Version }
+
 // For a surface, and a surface of the blank that it's been tied to, its last version that was.
 type PastTies = Map<(Surface, Surface), Version>
 
@@ -26,65 +29,71 @@ pub fn first(survey: Survey) -> Miss? {
   claim if result is some(found) { is_first(survey.plan, found) }
 
   plan = survey.plan
-  var current = history.blank(plan), past = PastTies()
+  if plan.surfaces.is_empty() { return none }
+
+  var past = PastTies()
+  var ends = Outermost {
+    left: Version.initial(plan.outermost(:left)),
+    right: Version.initial(plan.outermost(:right)),
+  }
+
   for at, step in plan.steps {
-    invariant are_current(plan, current, at)
+    invariant are_outermost(plan, ends, at)
     invariant are_past_ties(plan.steps, past, at)
     invariant stays_on_the_part(plan, at)
 
     if step.source is :cut(_) {
-      if overhang(survey, current, at) is some(reason) { return Miss { cut: at, reason } }
-
+      if overhang(survey, ends, at) is some(reason) { return Miss { cut: at, reason } }
       if growth(survey, past, at) is some(found) { return Miss { cut: at, reason: :grows(found) } }
     }
 
     Measurement { made, replaced, .. } = survey.history.measurements[at]
+    if made.surface == ends.left.surface { ends.left = made }
+    if made.surface == ends.right.surface { ends.right = made }
+
+    // A cut that keeps its surface's origin has a shift, so `growth` looks nothing up for it. A tie
+    // is only needed once the surface has left it, and recording it sooner would only take time.
     proof stays_put(plan.steps, step.surface, at)
     base = survey.ruler.origin(replaced)
     if base != survey.ruler.origin(made) { past[(step.surface, base)] = replaced }
-    current[step.surface] = made
   }
 
   none
 }
 
-// `current` has each surface's version just before the cut.
-fn overhang(survey: Survey, current: [Version], at: Size) -> Reason? {
-  proved require at < survey.plan.steps.size and are_current(survey.plan, current, at)
+// `ends` are as they were just before the cut.
+fn overhang(survey: Survey, ends: Outermost, at: Size) -> Reason? {
+  proved require at < survey.plan.steps.size and are_outermost(survey.plan, ends, at)
   claim (result is not none) == overhangs(survey.plan, at)
   claim if result is some(reason) { is_true_of(survey.plan, at, reason) }
 
   Measurement { datum, made, .. } = survey.history.measurements[at]
   proof stays_put(survey.plan.steps, datum.surface, at)
-  if is_beyond(survey, current, at, datum, :left) { return :datum_beyond(:left) }
-  if is_beyond(survey, current, at, datum, :right) { return :datum_beyond(:right) }
-  if is_beyond(survey, current, at, made, :left) { return :made_beyond(:left) }
-  if is_beyond(survey, current, at, made, :right) { return :made_beyond(:right) }
+  if is_beyond(survey, ends, at, datum, :left) { return :datum_beyond(:left) }
+  if is_beyond(survey, ends, at, datum, :right) { return :datum_beyond(:right) }
+  if is_beyond(survey, ends, at, made, :left) { return :made_beyond(:left) }
+  if is_beyond(survey, ends, at, made, :right) { return :made_beyond(:right) }
   none
 }
 
-// Whether `version` is beyond the end in that direction, on every part.
+// Whether `version` is beyond the part's end in that direction, on every part.
 fn is_beyond(
   survey: Survey,
-  current: [Version],
+  ends: Outermost,
   at: Size,
   version: Version,
   direction: Direction,
 ) -> Bool {
   proved require is_real(survey.plan.steps, version)
-  proved require at < survey.plan.steps.size and are_current(survey.plan, current, at)
-  claim result == is_beyond_part_end(
-    survey.plan,
-    Snapshot { surface: version.surface, time: version.born },
-    direction,
-    at,
-  )
+  proved require at < survey.plan.steps.size and are_outermost(survey.plan, ends, at)
 
-  plan = survey.plan
-  end = plan.outermost(direction)
-  if plan.facings.get(end)?.direction != direction { return false }
-  proof stays_put(plan.steps, end, at)
-  gap = survey.ruler.measure(current[end], version) else return false
+  spec snapshot = Snapshot { surface: version.surface, time: version.born }
+  claim result == is_beyond_part_end(survey.plan, snapshot, direction, at)
+
+  end = if direction is :left { ends.left } else { ends.right }
+  if survey.plan.facings.get(end.surface)?.direction != direction { return false }
+  proof stays_put(survey.plan.steps, end.surface, at)
+  gap = survey.ruler.measure(end, version) else return false
   if direction is :left { gap.high < 0 } else { gap.low > 0 }
 }
 
@@ -110,9 +119,9 @@ fn growth(survey: Survey, past: PastTies, at: Size) -> Growth? {
   if amount > 0 { Growth { made, earlier, faces, amount } } else { none }
 }
 
-spec fn are_current(plan: Plan, versions: [Version], time: Int) -> Bool {
-  versions.size == plan.surfaces.size
-    and every surface, version in versions { is_current(plan.steps, version, surface, time) }
+spec fn are_outermost(plan: Plan, ends: Outermost, time: Int) -> Bool {
+  is_current(plan.steps, ends.left, outermost(plan, :left), time)
+    and is_current(plan.steps, ends.right, outermost(plan, :right), time)
 }
 
 // It's right about every tie but the one that each surface has now.
