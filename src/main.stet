@@ -1,10 +1,11 @@
-// The command line. This is the only module that touches files.
+// The command line. This is the only module that reads a plan or writes an answer.
 import cli
 import io
 import system
 import ./chart
 import ./fault
 import ./machining { is_machinable }
+import ./overwrite
 import ./parser
 import ./plan { Plan }
 import ./report
@@ -25,17 +26,10 @@ claim before verdict.analyze(plan) {
 // A picture is only saved where it has just been found to lose nothing, and no file is changed in
 // any other way.
 claim before io.save_or_print(out, _) {
-  if out is some(path) { last may_write_to(path) returned true }
+  if out is some(path) { last overwrite.objection(path, _, _) returned none }
 }
 
 claim never uses files except [files.read, io.save_or_print]
-
-const picture_start = "<svg"
-
-// These are added to, and not replaced, even if the shell has sent them to a file.
-const standard_streams: List<Text> = [
-  "/dev/stdout", "/dev/stderr", "/dev/fd/1", "/dev/fd/2", "/proc/self/fd/1", "/proc/self/fd/2",
-]
 
 // Finds the chain of cuts behind each finished dimension of a machining plan.
 type Command =
@@ -84,33 +78,12 @@ fn write(out: Path?, text: Str) {
   io.save_or_print(out, add => add(text)) catch e { fail Failure.write_failed("{e}") }
 }
 
-fn refuse_to_overwrite(plan_path: Path?, plan_bytes: [u8], out: Path?) {
-  output = out else return
-  is_plan = is_the_plan(output, plan_path, plan_bytes) catch e { fail Failure.write_failed("{e}") }
-  if is_plan { fail Failure.bad_input("--out would overwrite the plan") }
-
-  is_free = may_write_to(output) catch e { fail Failure.write_failed("{e}") }
-  if not is_free {
-    fail Failure.bad_input(
-      "--out would overwrite a file that isn't empty and doesn't begin with <svg"
-    )
+fn refuse_to_overwrite(out: Path, plan_path: Path?, plan_bytes: [u8]) {
+  found = overwrite.objection(out, plan_path, plan_bytes) catch e {
+    fail Failure.write_failed("{e}")
   }
-}
 
-// Whether writing there loses nothing but a picture. No plan begins as a picture does.
-fn may_write_to(path: Path) -> Bool {
-  if standard_streams.has(path.display()) { return true }
-  stat = io.stat(path) else return true
-  if stat.kind is not :file or stat.size == 0 { return true }
-  io.open(path).read_exact(0, picture_start.size) is some(start) and start == picture_start.bytes
-}
-
-// The plan can't even be a pipe or a stream for the picture. A pipe doesn't say which file it's fed
-// from, so the plan is known by its bytes as well as its name.
-fn is_the_plan(path: Path, plan_path: Path?, plan_bytes: [u8]) -> Bool {
-  if plan_path is some(input) and io.is_same_file(input, path) { return true }
-  stat = io.stat(path) else return false
-  stat.kind is :file and stat.size == plan_bytes.size and io.read(path) == plan_bytes
+  if found is some(objection) { fail Failure.bad_input(objection.message) }
 }
 
 // Returns whether every requirement passes.
@@ -131,7 +104,7 @@ fn run(command: Command) -> Bool {
       analysis = analyze_or_refuse(with_sizes_found(parse(bytes)))
       picture = chart.draw(analysis)
       out = options.out?.path()
-      refuse_to_overwrite(file.path(), bytes, out)
+      if out is some(path) { refuse_to_overwrite(path, file.path(), bytes) }
       write(out, picture)
       analysis.all_pass()
     }
