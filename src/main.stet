@@ -46,16 +46,18 @@ Draw is cli.Cli { out as "-o --out FILE" }
 
 type Failure = bad_input(Text) | write_failed(Text)
 
+// Returns none for standard input.
+fn Command.plan_path(self) -> Path? {
+  match self {
+    :check(file) | :draw(file, _) | :solve(file) => file.path()
+  }
+}
+
 fn read_input(path: Path?) -> List<u8> {
   io.reader_or_stdin(path).read_all() catch e { fail Failure.bad_input("{e}") }
 }
 
-fn text_of(bytes: [u8]) -> Str {
-  bytes.utf8() else fail Failure.bad_input("the plan isn't UTF-8 text")
-}
-
-fn parse(bytes: [u8]) -> Plan {
-  text = text_of(bytes)
+fn parse(text: Str) -> Plan {
   parser.parse(text) catch e {
     fail Failure.bad_input(
       if e.line is some(line) { "line {line}: {e.message}" } else { e.message }
@@ -93,29 +95,25 @@ fn run(command: Command) -> Bool {
       and result == every finding in analysis.findings { finding.verdict is :passes(_) }
   }
 
+  plan_path = command.plan_path()
+  bytes = read_input(plan_path)
+  text = bytes.utf8() else fail Failure.bad_input("the plan isn't UTF-8 text")
+  written = parse(text)
+  unknowns = written.unknown_steps()
+  analysis = analyze_or_refuse(with_sizes_found(written))
+
   match command {
-    :check(file) => {
-      analysis = analyze_or_refuse(with_sizes_found(parse(read_input(file.path()))))
-      write(none, report.write(analysis))
-      analysis.all_pass()
-    }
-    :draw(file, options) => {
-      bytes = read_input(file.path())
-      analysis = analyze_or_refuse(with_sizes_found(parse(bytes)))
+    :check(_) => write(none, report.write(analysis))
+    :solve(_) => write(none, parser.fill_in(text, unknowns, analysis.plan))
+    :draw(_, options) => {
       picture = chart.draw(analysis)
       out = options.out?.path()
-      if out is some(path) { refuse_to_overwrite(path, file.path(), bytes) }
+      if out is some(path) { refuse_to_overwrite(path, plan_path, bytes) }
       write(out, picture)
-      analysis.all_pass()
-    }
-    :solve(file) => {
-      bytes = read_input(file.path())
-      written = parse(bytes)
-      analysis = analyze_or_refuse(with_sizes_found(written))
-      write(none, parser.fill_in(text_of(bytes), written, analysis.plan))
-      analysis.all_pass()
     }
   }
+
+  analysis.all_pass()
 }
 
 fn report_error(exit_code: u8, message: Str) -> u8 {

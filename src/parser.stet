@@ -62,11 +62,11 @@ pub fn parse(text: Str) -> Plan {
   }
 }
 
-// Returns the text that was read as `written`, with each `?` replaced by the size in `solved`.
-pub fn fill_in(text: Str, written: Plan, solved: Plan) -> Text {
+// Returns a plan's text, with the `?` of each step in `unknowns` replaced by its size in `solved`.
+pub fn fill_in(text: Str, unknowns: [Size], solved: Plan) -> Text {
   var sizes = Map<Int, Int>()  // by line
-  for at, step in written.steps {
-    if step.is_unknown { sizes[step.line] = solved.steps[at].dimension.nominal }
+  for at in unknowns {
+    sizes[solved.steps[at].line] = solved.steps[at].dimension.nominal
   }
 
   var filled = List<Text>()

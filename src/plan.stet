@@ -62,6 +62,16 @@ pub fn Plan.requirements(self) -> List<Requirement> {
     + @removals.map(removal => Requirement.removal(removal))
 }
 
+// Returns the places of the steps whose size is `?`.
+pub fn Plan.unknown_steps(self) -> List<Size> {
+  var places = List<Size>()
+  for at, step in @steps {
+    if step.is_unknown { places.push(at) }
+  }
+
+  places
+}
+
 // Returns the first or the last surface, which is an end of the part if it faces that way.
 pub fn Plan.outermost(self, direction: Direction) -> Surface {
   if direction is :left { 0 } else { @surfaces.size - 1 }
