@@ -1,5 +1,6 @@
 // Reads a plan's text. README.md describes the format.
 import ./length
+import ./lexer { Line }
 import ./plan { Direction, Facing, Need, Plan, Removal, Source, Step, Surface }
 
 // `line` is none if the mistake is in the plan as a whole.
@@ -35,15 +36,15 @@ type Draft {
 
 pub fn parse(text: Str) -> Plan {
   var draft = Draft {}
-  for line in text.trim_prefix("\u{feff}").lines() {
-    draft.line += 1
+  for line in lexer.lines(text) {
     draft.read_line(line) catch e {
       message: Text = match e {
         Mistake(mistake) => mistake.message
         length.Problem(problem) => problem.message
+        lexer.Problem(problem) => problem.message
       }
 
-      fail Error { line: draft.line, message }
+      fail Error { line: line.number, message }
     }
   }
 
@@ -69,39 +70,22 @@ pub fn fill_in(text: Str, unknowns: [Size], solved: Plan) -> Text {
     sizes[solved.steps[at].line] = solved.steps[at].dimension.nominal
   }
 
-  var filled = List<Text>()
-  for at, line in text.split_text("\n") {
-    filled.push(if sizes.get(at + 1) is some(size) { with_size(line, size) } else { line })
-  }
-
-  filled.join("\n")
-}
-
-// A name may have a `?` too, but only a comment can have one after the size.
-fn with_size(line: Str, size: Int) -> Text {
-  mark = line.cut_text("//").0.find_last('?') else panic("the line's size is unknown")
-  "{line[..mark]}{length.millimeters(size)}{line[mark + 1..]}"
-}
-
-fn Draft.read_line(edit self, line: Str) {
-  (content, comment) = line.cut_text("//")
-
-  // An editor may show what follows as a line of its own, and a cut that's missed could pass a
-  // plan.
-  if comment is some(remark) and remark.trim_end().chars.any(is_line_break) {
-    fail Mistake { message: "the comment has a line break that isn't LF or CR LF" }
-  }
-
-  var plain = ""
-  for char in content.chars {
-    if char != '\t' and char.is_unsafe_to_print() {
-      fail Mistake { message: "the line has a control character" }
+  var filled = ""
+  for line in lexer.lines(text) {
+    match sizes.get(line.number) {
+      // A name may have a `?` too, but only a comment can have one after the size.
+      some(size) => filled.add(line.replace_last_mark(length.millimeters(size)))
+      none => filled.add(line.text)
     }
-
-    plain.push_char(if is_typeset_space(char) { ' ' } else { char })
   }
 
-  words = plain.words().list()
+  filled
+}
+
+fn Draft.read_line(edit self, line: Line) {
+  @line = line.number
+  content = line.content()
+  words = content.words().list()
   first = words.first() else return
   keyword = Keyword.from_name(first) else fail Mistake {
     message: "expected part, surfaces, faces, stock, cut or need, but found `{first}`",
@@ -154,13 +138,6 @@ fn WrittenSize.dimension(self) -> length.Dimension {
     :toleranced(size, tolerance) => length.parse_dimension(size, tolerance)
     :limits(limits) => length.parse_limits(limits)
   }
-}
-
-// No-break spaces, and those of set widths, come with text that's pasted from a drawing.
-fn is_typeset_space(char: Char) -> Bool { char is '\u{a0}' | '\u{202f}' | '\u{2000}'..='\u{200a}' }
-
-fn is_line_break(char: Char) -> Bool {
-  char is '\r' | '\u{b}' | '\u{c}' | '\u{85}' | '\u{2028}' | '\u{2029}'
 }
 
 fn Draft.set_title(edit self, title: Str) {
