@@ -56,6 +56,9 @@ pub fn Limits.cover(self, range: Range) -> Bool {
 // Reads a size and its tolerance, such as "12.5" and "±0.05".
 pub fn parse_dimension(size: Str, tolerance: Str) -> Dimension {
   nominal = parse_length(size)
+
+  // `dimension` would refuse this too, but only once the tolerance has been read. Testing it here
+  // names the size first if both are wrong, as in "-5 0.01".
   if nominal < 0 { fail Problem.negative_size }
   (upper, lower) = parse_deviations(tolerance)
   dimension(nominal, upper, lower)
@@ -92,7 +95,7 @@ fn between(low: Int, high: Int) -> Dimension {
   Dimension { nominal: middle, upper: high - middle, lower: low - middle }
 }
 
-// Fails if a plan couldn't have this dimension.
+// Fails if a plan couldn't have this dimension, whether its size was written or found.
 pub fn dimension(size: Microns, upper: Int, lower: Int) -> Dimension {
   if size < 0 { fail Problem.negative_size }
   if size > Int.max_value() { fail Problem.too_large }

@@ -91,33 +91,61 @@ fn Draft.read_line(edit self, line: Line) {
     message: "expected part, surfaces, faces, stock, cut or need, but found `{first}`",
   }
 
-  match (keyword, words[1..]) {
-    (:part, [_, ..]) => @set_title(words[1..].join(" "))
-    (:surfaces, [_, ..]) => for name in words[1..] { @add_surface(name) }
-    (:faces, [side, _, ..]) if Direction.from_name(side) is some(direction) => {
-      for name in words[2..] { @add_facing(name, direction) }
-    }
-    (:stock, [surface, "from", datum, ..]) if split_size(words[4..]) is some((size, [])) => {
-      @add_step(:stock, surface, datum, size)
-    }
-    (:cut, [operation, surface, "from", datum, ..]) => match split_size(words[5..]) {
-      some((size, [])) => @add_step(:cut(operation), surface, datum, size)
-      some((size, rest)) if rest[0] == "removing" => {
-        @add_step(:cut(operation), surface, datum, size)
-        @add_removal(surface, rest[1..])
-      }
-      else => fail misshapen(keyword)
-    }
-    (:need, [one, "to", other, ..]) => match split_size(words[4..]) {
-      some((size, [])) => @add_need("", one, other, size.dimension())
-      // Without the `as`, the unit in "±5 um" would be read as a name, and 5 mm would be allowed.
-      some((size, rest)) if rest is ["as", _, ..] => {
-        @add_need(rest[1..].join(" "), one, other, size.dimension())
-      }
-      else => fail misshapen(keyword)
-    }
-    else => fail misshapen(keyword)
+  match keyword {
+    :part => @read_part(words[1..])
+    :surfaces => @read_surfaces(words[1..])
+    :faces => @read_faces(words[1..])
+    :stock => @read_stock(words[1..])
+    :cut => @read_cut(words[1..])
+    :need => @read_need(words[1..])
   }
+}
+
+// Each of these reads the words that follow its keyword.
+fn Draft.read_part(edit self, words: [Str]) {
+  if words.is_empty() { fail misshapen(:part) }
+  if @title is not none { fail Mistake { message: "the part already has a title" } }
+  @title = words.join(" ")
+}
+
+fn Draft.read_surfaces(edit self, names: [Str]) {
+  if names.is_empty() { fail misshapen(:surfaces) }
+  for name in names { @add_surface(name) }
+}
+
+fn Draft.read_faces(edit self, words: [Str]) {
+  [side, _, ..] = words else fail misshapen(:faces)
+  direction = Direction.from_name(side) else fail misshapen(:faces)
+  for name in words[1..] { @add_facing(name, direction) }
+}
+
+fn Draft.read_stock(edit self, words: [Str]) {
+  [surface, "from", datum, ..] = words else fail misshapen(:stock)
+  (size, rest) = split_size(words[3..]) else fail misshapen(:stock)
+  if not rest.is_empty() { fail misshapen(:stock) }
+  @add_step(:stock, surface, datum, size)
+}
+
+fn Draft.read_cut(edit self, words: [Str]) {
+  [operation, surface, "from", datum, ..] = words else fail misshapen(:cut)
+  (size, rest) = split_size(words[4..]) else fail misshapen(:cut)
+  if rest is not [] | ["removing", ..] { fail misshapen(:cut) }
+  @add_step(:cut(operation), surface, datum, size)
+  if not rest.is_empty() { @add_removal(surface, rest[1..]) }
+}
+
+fn Draft.read_need(edit self, words: [Str]) {
+  [one, "to", other, ..] = words else fail misshapen(:need)
+  (size, rest) = split_size(words[3..]) else fail misshapen(:need)
+
+  // Without the `as`, the unit in "±5 um" would be read as a name, and 5 mm would be allowed.
+  name: Text = match rest {
+    [] => ""
+    ["as", _, ..] => rest[1..].join(" ")
+    else => fail misshapen(:need)
+  }
+
+  @add_need(name, one, other, size.dimension())
 }
 
 fn misshapen(keyword: Keyword) -> Mistake { Mistake { message: "expected `{keyword.form}`" } }
@@ -138,11 +166,6 @@ fn WrittenSize.dimension(self) -> length.Dimension {
     :toleranced(size, tolerance) => length.parse_dimension(size, tolerance)
     :limits(limits) => length.parse_limits(limits)
   }
-}
-
-fn Draft.set_title(edit self, title: Str) {
-  if @title is not none { fail Mistake { message: "the part already has a title" } }
-  @title = title
 }
 
 fn Draft.add_surface(edit self, name: Str) {
