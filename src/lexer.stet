@@ -11,9 +11,19 @@ pub table Problem   | message: Str {
 
 const byte_order_mark = "\u{feff}"
 
-pub fn lines(text: Str) -> List<Line> {
-  pieces = text.split_inclusive('\n')
-  List.filled_by(pieces.size, at => Line { number: at + 1, text: pieces[at] })
+pub type Lines { rest: Str, count: Int = 0 }
+
+pub fn lines(text: Str) -> Lines { Lines { rest: text } }
+
+pub Lines is Iterator {
+  fn next(edit self) -> Line? {
+    if @rest.is_empty() { return none }
+    size = if @rest.find('\n') is some(at) { at + 1 } else { @rest.size }
+    text = @rest[..size]
+    @rest = @rest[size..]
+    @count += 1
+    Line { number: @count, text }
+  }
 }
 
 // Returns the line's words, with only plain spaces and tabs around them.
@@ -29,6 +39,7 @@ pub fn Line.content(self) -> Text {
   // Names are printed as they're written, so a control character could garble a report or a
   // message.
   var plain = ""
+  plain.reserve(content.size)
   for char in content.chars {
     if char != '\t' and char.is_unsafe_to_print() { fail Problem.control_character }
     plain.push_char(if is_typeset_space(char) { ' ' } else { char })
