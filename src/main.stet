@@ -96,10 +96,11 @@ fn run(command: Command) -> Bool {
   }
 
   plan_path = command.plan_path()
-  bytes = read_input(plan_path)
-  text = bytes.utf8() else fail Failure.bad_input("the plan isn't UTF-8 text")
+  var text =
+    read_input(plan_path).into_text() else fail Failure.bad_input("the plan isn't UTF-8 text")
   written = parse(text)
   unknowns = written.unknown_steps()
+  if command is :check(_) { text = "" }  // Only the others need it again, and it may be large.
   analysis = analyze_or_refuse(with_sizes_found(written))
 
   match command {
@@ -108,7 +109,7 @@ fn run(command: Command) -> Bool {
     :draw(_, options) => {
       picture = chart.draw(analysis)
       out = options.out?.path()
-      if out is some(path) { refuse_to_overwrite(path, plan_path, bytes) }
+      if out is some(path) { refuse_to_overwrite(path, plan_path, text) }
       write(out, picture)
     }
   }
