@@ -3,20 +3,8 @@ import ./chart
 import ./history { Version }
 import ./parser
 import ./samples { Letter, Sketch }
-import ./svg { Area, Card, Element }
+import ./svg { Area, Card, Element, areas_of, expect_apart, expect_within }
 import ./verdict { Analysis }
-
-fn expect_apart(areas: [Area]) {
-  for at, area in areas {
-    expect areas[..at].first_where(earlier => not area.is_clear_of(earlier)) == none
-  }
-}
-
-fn expect_within(outer: Area, areas: [Area]) {
-  expect areas.filter(area => not outer.holds(area)) == []
-}
-
-fn areas_of(elements: [Element]) -> List<Area> { elements.map(element => element.area()) }
 
 // Returns what an arrow covers: its label, its heads and its versions.
 fn solid_parts(arrow: Element) -> List<Area> {

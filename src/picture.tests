@@ -4,7 +4,7 @@ import ./length { Limits, Range }
 import ./model
 import ./parser
 import ./plan { Plan, Requirement, Surface }
-import ./samples { Sketch }
+import ./samples { Sketch, Span }
 import ./svg { Area, Card, Element }
 import ./verdict
 
@@ -26,6 +26,12 @@ table verdict_color(verdict: Str) -> Color {
   "PASS"    => :green
   "EXCEEDS" => :red
   else      => :amber
+}
+
+table verdict_class(verdict: Str) -> Str {
+  "PASS"    => "passing"
+  "EXCEEDS" => "exceeding"
+  else      => "unchained"
 }
 
 // `version` is the name of the line that the circle is on, and the number in it, as in "tip v2".
@@ -189,8 +195,16 @@ test "the plan's card has every step, and just those of exceeding chains are red
 }
 
 test "a requirement's card has its verdict, its chain and its notes" (sketch: Sketch) {
-  plan = sketch.plan()
+  expect_requirement_cards(sketch.plan())
+}
+
+test "so does the card of a plan with more cuts" (cuts: List<Span>, needs: [Span; 3]) {
+  expect_requirement_cards(samples.plan_of(cuts.first_items(30), needs))
+}
+
+fn expect_requirement_cards(plan: Plan) {
   cards = picture_of(plan).cards()
+  expect cards.size == 1 + model.requirements(plan).size
   for at, requirement in model.requirements(plan) {
     card = cards[1 + at]
     word = model.verdict(plan, requirement)
@@ -200,6 +214,8 @@ test "a requirement's card has its verdict, its chain and its notes" (sketch: Sk
     expect_joined(card.figure.all("g")[1..])
 
     distance = model.measure(plan, requirement)
+    expect_tone(card, word, distance.steps().size)
+
     var notes: List<(Text, Color)> = [("allowed     {model.allowed(requirement)}", :dark)]
     if distance.worst_case(plan) is some(worst) {
       notes.push(("worst case  {model.range(worst)}", verdict_color(word)))
@@ -210,6 +226,17 @@ test "a requirement's card has its verdict, its chain and its notes" (sketch: Sk
     if distance.cancellation() is some(note) { notes.push((note, :dark)) }
     expect card.notes.all("text").map(line => (line.text, color_of(line))) == notes
   }
+}
+
+// The card's frame and its steps are styled for the verdict, and only a pass has anything that's
+// styled as one.
+fn expect_tone(card: Card, word: Str, step_count: Int) {
+  tone = verdict_class(word)
+  expect card.frame.classes == ["card", tone]
+  expect card.figure.all("g").count(arrow => arrow.classes == ["step", tone]) == step_count
+
+  parts = [card.frame, card.header, card.figure, card.notes]
+  expect parts.any(part => part.uses_class("passing")) == (word == "PASS")
 }
 
 // Each arrow shares a circle with the one before, or else a line drops to it from one of those.

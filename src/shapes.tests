@@ -1,26 +1,8 @@
 import ./samples
+import ./svg { Area, areas_of }
 
-data Rect { left: Int, top: Int, right: Int, bottom: Int }
-
-fn attribute(element: Str, name: Str) -> Int {
-  (_, some(rest)) = element.cut_text(" {name}='") else panic("a rect has all four attributes")
-  rest.cut('\'').0.to_int() else panic("pixels are whole numbers")
-}
-
-// Finds the box of each label and each version's marker.
-fn rects_in(svg: Str) -> List<Rect> {
-  svg.split_text("<rect").list()[1..].map(element => {
-    left = attribute(element, "x")
-    top = attribute(element, "y")
-    Rect {
-      left,
-      top,
-      right: left + attribute(element, "width"),
-      bottom: top + attribute(element, "height"),
-    }
-  })
-}
-
+// layout.tests measures whole pages, where a figure has margins and shares its columns with the
+// other cards. Here each has only the room that it asks for.
 test "no label or marker covers another, or leaves the figure" (
   cuts: List<samples.Span>,
   need: samples.Span,
@@ -35,19 +17,17 @@ test "no label or marker covers another, or leaves the figure" (
     diagram.chain_arrows(analysis, analysis.findings[0]),
   ] {
     columns = Columns.fitting(analysis.plan.surfaces, arrows)
-    rects = rects_in(figure(analysis, columns, arrows).text())
-    expect rects.size == 3 * arrows.size
-    for at, a in rects {
-      expect 0 <= a.left and a.right <= columns.width and a.bottom <= figure_height(arrows)
-      for b in rects[..at] {
-        // Arrows that go end to end each draw the marker between them.
-        expect a == b
-          or a.right <= b.left
-          or b.right <= a.left
-          or a.bottom <= b.top
-          or b.bottom <= a.top
-      }
-    }
+    drawn = svg.parse("<svg><style></style>{figure(analysis, columns, arrows).text()}</svg>")
+    labels = areas_of(drawn.all("g").map(arrow => arrow.only("rect")))
+    markers =
+      drawn.all("g").flat_map(arrow => areas_of(arrow.all("g").map(end => end.only("rect"))))
+    expect labels.size == arrows.size and markers.size == 2 * arrows.size
+
+    // Arrows that go end to end each draw the marker between them.
+    boxes = labels + Set.of(markers).keys()
+    svg.expect_apart(boxes)
+    room = Area { left: 0, top: 0, right: columns.width, bottom: figure_height(arrows) }
+    svg.expect_within(room, boxes)
   }
 }
 

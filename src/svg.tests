@@ -132,6 +132,11 @@ pub fn Element.only(self, tag: Str, class: Str = "") -> Element {
   found[0]
 }
 
+// Whether the element has this class, or anything inside it does.
+pub fn Element.uses_class(self, class: Str) -> Bool {
+  @classes.has(class) or @children.any(child => child.uses_class(class))
+}
+
 pub fn Element.number(self, name: Str) -> Int { number(@attributes.get(name) else return 0) }
 
 // Returns the color of the element's "fill" or "stroke", as the style sheet writes it.
@@ -148,6 +153,16 @@ pub fn Area.holds(self, inner: Area) -> Bool {
 
 pub fn Area.is_clear_of(self, other: Area) -> Bool {
   @right <= other.left or other.right <= @left or @bottom <= other.top or other.bottom <= @top
+}
+
+pub fn expect_apart(areas: [Area]) {
+  for at, area in areas {
+    expect areas[..at].first_where(earlier => not area.is_clear_of(earlier)) == none
+  }
+}
+
+pub fn expect_within(outer: Area, areas: [Area]) {
+  expect areas.filter(area => not outer.holds(area)) == []
 }
 
 // Returns what the element covers on the page. A line has no thickness here.
@@ -170,6 +185,8 @@ pub fn Element.area(self) -> Area {
     bottom: @y + max(y1, y2),
   }
 }
+
+pub fn areas_of(elements: [Element]) -> List<Area> { elements.map(element => element.area()) }
 
 // The first corner is level with the tip.
 pub fn Element.arrowhead_corners(self) -> (Int, Int, Int, Int) {
