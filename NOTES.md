@@ -22,10 +22,6 @@
 
 ### Writing a plan
 - `surfaces` can go on over several lines. A surface has to be listed before it's named elsewhere.
-- A surface that's used before any cut has made it is taken to be a surface of the blank. Only
-  `stock` lines tie such surfaces together.
-- `stock` lines come before the first cut. Each has to place a surface that no earlier one names, so
-  the blank can't be given two sizes that disagree.
 - A rough face that's on the other side of its datum from the finished one needs its own name.
 - Cuts may share an operation's name. They still count as separate cuts, each with its own error.
 - A second side for a surface is refused, even if it's the same as the first.

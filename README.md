@@ -1,22 +1,99 @@
 # Machining Dimension Chains
 
-`chains` reads a machining plan and finds the chain of cuts behind each finished dimension, even
-where a datum was later cut away. It adds up each chain's worst case, and says whether that fits the
-allowance. It can also check what each cut removes, and work out the sizes to cut to.
+This program is for someone who plans how a part is machined. You list the part's surfaces along one
+axis, the cuts with their tolerances, and the finished dimensions that you need. It finds the cuts
+whose errors add up in each dimension, and says whether the dimension could be out of its limits. It
+can also draw the plan, check what each cut removes, and work out the sizes to cut to.
 
-![The cuts and chains of a bone screw](examples/bone-screw.svg)
+## A first plan
 
-## Running it
+This plan is in [examples/pin.plan](examples/pin.plan).
+
+    part Stepped pin                       // a title, which is optional
+    surfaces head shoulder tip             // from left to right along the axis
+
+    stock  tip      from head 42 ±0.5      // the bar, before any cut
+    cut 10 head     from tip  41 ±0.1      // operation 10 cuts head, measuring from tip
+    cut 20 shoulder from head 11 +-0.02
+    cut 30 head     from tip  40 0/-0.05
+
+    need head to tip      40 ±0.05
+    need head to shoulder 10 ±0.1 as head height
+
+From the top of the project, build the program and check the plan.
 
     stet build
+    tmp/main check examples/pin.plan
+
+The second command prints this report, and exits with 1 because a requirement doesn't pass.
+
+    Stepped pin
+    Sizes are in millimeters.
+
+    PASS: head to tip
+      + op 30  head v2 from tip v0  40.000  0.000/-0.050
+      1 shared step cancels.
+      worst case  39.950 to 40.000
+      allowed     39.950 to 40.050
+      It has 0.000 to spare.
+
+    EXCEEDS: head height (head to shoulder)
+      + op 30  head v2 from tip v0       40.000  0.000/-0.050
+      - op 10  head v1 from tip v0       41.000  ±0.100
+      + op 20  shoulder v1 from head v1  11.000  ±0.020
+      1 shared step cancels.
+      worst case  9.830 to 10.120
+      allowed     9.900 to 10.100
+      It could be 0.070 short or 0.020 long.
+
+    2 requirements: 1 passing, 1 exceeding, 0 with no chain.
+
+The head height could be out of its limits, though every cut is within its own. The shoulder was
+measured from the head after its first cut, and operation 30 then cut that face away. So the errors of
+all three cuts add up.
+
+## The words that are used here
+
+- The **blank** is the metal before any cut, such as a sawn bar. `stock` lines give its sizes.
+- A **step** is a `stock` line or a cut. It places one surface by measuring from another.
+- A step's **datum** is the surface that it's measured from, which is the name after `from`.
+- A **version** is a surface as it is between two of its cuts. `head v0` is the head of the blank, and
+  `head v1` is the head after its first cut. A step is measured from the version of its datum that
+  exists at the time, even if that's cut away later.
+- Two versions are **tied** if going back from each, datum by datum, leads to the same surface of the
+  blank. The plan then fixes the distance between them. A surface that's used before any cut has made
+  it is taken to be a surface of the blank, and only `stock` lines tie those together.
+- A **chain** is the steps that lead from one version to another that's tied to it. The report gives
+  each a row, with `+` if its size adds to the distance and `-` if it's taken off. A step that moves
+  both versions alike *cancels*, and is left out, as the bar's length is above.
+- A chain's **worst case** runs from the least to the most that its steps can add up to while each is
+  in tolerance. Sizes count as well as tolerances, so a tight chain can still miss its limits.
+- A **requirement** is a `need` line, or [an amount that a cut has to remove](#sides-and-removals).
+  Each gets one of these verdicts.
+
+| Verdict | Meaning |
+|-|-|
+| PASS | The chain's whole worst case is within the limits, or exactly on them. |
+| EXCEEDS | A part could be outside the limits though each cut is in tolerance. |
+| NO CHAIN | Nothing ties the two surfaces together. A cut or a `stock` line is missing. |
+
+## The three commands
+
+The program calls itself `chains`, and so does this page. That's the tmp/main that `stet build` writes.
+
     tmp/main check examples/bone-screw.plan
     tmp/main draw examples/bone-screw.plan -o tmp/screw.svg
     tmp/main solve examples/abutment.plan
 
-`check` prints [a report](examples/bone-screw.txt). `draw` saves the picture, or prints it if there's
-no `-o`. `solve` prints the plan with [its unknown sizes](#finding-the-sizes) filled in. A plan named
-`-` is read from standard input. All three exit with 0 if every requirement passes, 1 if any doesn't
-(as for the bone screw), 2 for a bad plan or command line, and 3 if the output can't be written.
+`check` prints [a report](examples/bone-screw.txt). `solve` prints the plan with
+[its unknown sizes](#finding-the-sizes) filled in. `draw` saves a picture like the one below, or prints
+it if there's no `-o`. It has a card for the whole plan, on which the cuts of any chain that exceeds are
+red, and then a card for each requirement.
+
+![The cuts and chains of a bone screw](examples/bone-screw.svg)
+
+A plan named `-` is read from standard input. All three commands exit with 0 if every requirement
+passes, 1 if any doesn't, 2 for a bad plan or command line, and 3 if the output can't be written.
 
 `-o` replaces an ordinary file, also through a link, only if it's empty or begins with `<svg`. So it
 never saves over a plan. Any other file is left untouched: `draw` says that it `would overwrite` it and
@@ -27,29 +104,24 @@ To keep the sizes, send them to another file.
 
 ## Writing a plan
 
-    part Stepped pin                       // a title, which is optional
-    surfaces head shoulder tip             // from left to right along the axis
+Sizes are in millimeters, to whole micrometers, and may be zero but not negative. A tolerance is
+written as `±0.05`, `+-0.05` or `+0.02/-0.01`.
 
-    stock  tip      from head 42 ±0.5      // the blank, before any cut
-    cut 10 head     from tip  41 ±0.1      // operation 10 cuts head, measuring from tip
-    cut 20 shoulder from head 11 +-0.02
-    cut 30 head     from tip  40 0/-0.05
+Cuts are done in the order they're written. A step puts its surface to the left or the right of its
+datum, as the two are ordered in `surfaces`. A surface can't be measured from itself.
 
-    need head to tip      40 ±0.05
-    need head to shoulder 10 ±0.1 as head height
+`stock` lines come before the first cut. **Each `stock` line must place a new surface,** one that no
+earlier `stock` line names, so that the blank can't be given two sizes that disagree. A line that joins
+two groups of surfaces is therefore refused, whichever way round it's written, as the last is here.
 
-Sizes are in millimeters, to whole micrometers. Cuts are done in the order they're written. Names of
-surfaces and operations are one word each. `//` always starts a comment, even in a name, so a need
-written `as faces A//B` is shown as "faces A".
+    stock b from a 10 ±0.1
+    stock d from c 10 ±0.1
+    stock c from b 5 ±0.1
 
-Here the head height exceeds its allowance. The shoulder was measured from `head v1`, the head after
-its first cut, and operation 30 cut that away. So the errors of all three cuts add up.
+Reorder the lines so that each builds on those above it. Here it's enough to swap the last two.
 
-| Verdict | Meaning |
-|-|-|
-| PASS | The chain's whole worst case is within the limits, or exactly on them. |
-| EXCEEDS | A part could be outside the limits though each cut is in tolerance. |
-| NO CHAIN | Nothing ties the two surfaces together. A cut or a `stock` line is missing. |
+Names of surfaces and operations are one word each. `//` always starts a comment, even in a name, so a
+need written `as faces A//B` is shown as "faces A".
 
 Spaces and tabs separate words. So do the no-break and fixed-width spaces that a pasted line may have,
 which are U+00A0, U+202F and U+2000 to U+200A.
@@ -73,13 +145,13 @@ tolerance makes up for it: `10..10.005` reads `10.002` and `+0.003/-0.002`.
 
 ## Sides and removals
 
-`faces left NAME ...` and `faces right NAME ...` say which way surfaces look, away from their metal. A
-surface is given its side once, before its first cut.
+A surface's *side* is the way that it looks, away from its metal. It's given by a line such as
+`faces left NAME ...` or `faces right NAME ...`, once, anywhere before that surface's first cut.
 
 A cut of such a surface may then end with `removing LEAST` or `removing LEAST to MOST`. Its *removal* is
 the distance from the version that it replaces to the one that it makes, into the metal. That's a
 requirement, which is traced and judged like a need, and follows the needs in the report and the
-picture. On its card, the surface's line forks, with one version on each side. A removal is NO CHAIN if
+picture. On its card, the surface's line forks, with one version on each branch. A removal is NO CHAIN if
 nothing ties its two versions, as when no `stock` line places the surface that's first cut away.
 
 ## Finding the sizes
@@ -138,7 +210,8 @@ picture or sizes. These are looked for in order.
    is below it, either is missing or is `?`, it has three dots in a row, or a tolerance follows it.
 2. **A `?` with no size.** The first is refused that the aims leave open, or that comes out as a size
    which couldn't be written there, such as a negative one.
-3. **A cut that may find no metal.** A cut's *shift* is how far it moves its surface to the right. A cut
+3. **A cut that may shift its surface the wrong way.** A cut's *shift* is how far it moves its surface
+   to the right. It only has one if the version that it makes is tied to the one it replaces. A cut
    that could shift its surface the way it faces is refused. A surface with no side may only ever move
    one way, so the first cut at which it could have moved both ways is refused. A shift that only
    reaches zero is fine. Rough a face to 40.05 ±0.2 and finish it to 40 ±0.01, and you get:
@@ -162,30 +235,36 @@ picture or sizes. These are looked for in order.
 
        chains: line 5: op 30 may find no metal, since `b v3` could lie 5.020 right of the earlier `b v1`, which is the way that it faces
 
-Some faults aren't caught, so a plan can have them and still pass:
+## Faults that aren't caught
 
-- A surface with no side that only ever moves away from its metal, as when 41 is cut from a blank of 40.
+A plan can have any of these faults and still pass.
+
+- A surface with no side isn't refused for moving away from its metal, so long as it never moves the
+  other way. So 41 can be cut from a blank of 40.
 - A cut that's tied to no earlier version of its surface, such as the first cut of one that no earlier
-  step uses. It's only compared with the ends. So is a cut with no shift whose surface has no side.
-- The order of surfaces that no `need` names, since they may have been cut off the part. Nor is a
-  surface compared with any but its nearest neighbor.
-- A cut or a datum beyond an end with no side, since that end isn't checked. Nor is one refused that's
-  beyond an end on only some parts.
-- A wrong side, which can make `solve` find a bar that's shorter than the part. If a bar's right end
-  is said to face left, its removal is taken off the bar's length, and not added to it.
+  step uses, is only compared with the ends. So is a cut with no shift whose surface has no side.
+- The order of surfaces that no `need` names isn't checked, since they may have been cut off the part.
+  Nor is a surface compared with any but its nearest neighbor.
+- A cut or a datum isn't refused for lying beyond an end that has no side, or for lying beyond an end
+  on only some parts.
+- A wrong side isn't noticed, and can make `solve` find a bar that's shorter than the part. If a bar's
+  right end is said to face left, its removal is taken off the bar's length, and not added to it.
 
 ## What's proved
+
+A proof holds for every input, while a test only tries some. `stet prove` checks the proofs, and
+`stet test --scripts` runs the tests.
 
 The proofs cover every plan, from when it has been read until its answers are written out. Reading the
 plan, and writing the report, the messages and the SVG, are [only tested](#whats-only-tested), except
 where this section says otherwise.
 
 They're about [a model of the machining](src/machining.stet). It takes it that every cut finds metal,
-that its datum is still on the part, and that it lands on the side of its datum that the list gives.
+that its datum is still on the part, and that it lands left or right of its datum as the list says.
 [The refusals](#plans-that-are-refused) check that only in part. With a fault that they don't catch, a
 real part can be out of tolerance though its requirement passes.
 
-Below, a *part* is one on which every step, whether a `stock` line or a cut, is within its tolerance.
+Below, a *part* is one on which every step is within its tolerance.
 
 **Verdicts**
 
@@ -208,10 +287,10 @@ Below, a *part* is one on which every step, whether a `stock` line or a cut, is 
 
 **Refusals**
 
-- A plan that has [fault 3, 4 or 5](#plans-that-are-refused), a cut that may find no metal, surfaces
+- A plan that has [fault 3, 4 or 5](#plans-that-are-refused), a wrong shift, surfaces
   out of order or a cut that misses the part, gets no report, picture or sizes. No plan is refused for
   one of these unless it has it.
-- The refusal is for the first cut whose shift may find no metal. If there's none, it's for the first
+- The refusal is for the first cut whose shift may be wrong. If there's none, it's for the first
   surface in the list that's out of order, at the last step to place that surface or its neighbor. If
   there's none of those either, it's for the first cut that misses the part.
 - If a cut is refused for its shift, the least and the most are exact, and the steps that are listed
@@ -270,15 +349,15 @@ micrometers of the worst case. They compare what's printed with [plain algebra](
   words, and examples cover the refusals and exit codes 2 and 3.
 - **Plans with limits.** `check` and `draw` say the same of one as of the sizes and tolerances that are
   shown for it, and `solve` finds the same sizes.
-- **A refusal's message,** word for word, on plans whose versions overlap, touch or pass each other by
-  single micrometers.
-- **Which `?` is refused,** and with what value, against [elimination](src/sizing.tests) with one
-  unknown for each step.
+- **A refusal's message** is compared word for word, on plans whose versions overlap, touch or pass each
+  other by single micrometers.
+- **Which `?` is refused,** and with what value, is compared with [elimination](src/sizing.tests) that
+  has one unknown for each step.
 - **What `solve` prints.** Only the sizes change, and `check` and `draw` say the same of it as of the
   plan.
-- **The report's text:** printing each verdict by its own requirement, turning numbers into digits,
-  each row's words, the count of canceled steps and the summary. The printed rows also have to add up
-  to the printed worst case.
+- **The report's text.** The tests check that each verdict is printed by its own requirement, and check
+  the digits, each row's words, the count of canceled steps and the summary. The printed rows also have
+  to add up to the printed worst case.
 - **What the picture says.** The SVG is read back with its style sheet, for each arrow's label, color,
   direction and versions, and each card's verdict, notes and gauge.
 - **The picture's layout.** On the whole page, no text, label or arrow covers another or leaves its
@@ -287,5 +366,6 @@ micrometers of the worst case. They compare what's printed with [plain algebra](
 - **Saving.** A picture is never left half written, and replaces a file just if that's empty or begins
   with `<svg`. The file is looked at just before the save, so one that another program writes in
   between isn't protected.
-- **Size.** A plan of 100,000 cuts takes about a second, however long its shifts' chains are. So
-  does finding 100,000 sizes whose requirements have short chains.
+- **Size.** `check` takes under a second for 100,000 cuts, however long its shifts' chains are. So does
+  `solve` for 100,000 sizes whose requirements have short chains. `draw` is slower, and takes about 3
+  seconds for 100,000 cuts if each has a removal. These times were measured by hand.

@@ -12,6 +12,21 @@ test "check prints each chain, and exits with 1 unless all of them pass" with sc
   })
 }
 
+const readme: Str = embed "../README.md"
+const pin_plan: Str = embed "../examples/pin.plan"
+
+fn indented(text: Str) -> Text {
+  text.lines().map(line => if line.is_empty() { "\n" } else { "    {line}\n" }).join("")
+}
+
+test "the README's first plan gives the report that it shows" with scenarios {
+  with_tool(() => {
+    result = run_command("check -", input: pin_plan)
+    expect result.exit_code == 1 and result.stderr == ""
+    for text in [pin_plan, result.stdout[..]] { expect readme.contains("\n\n{indented(text)}\n") }
+  })
+}
+
 test "a missing chain is enough to exit with 1" with scenarios {
   with_tool(() => {
     expect run_command("check -", input: spacer_plan + "surfaces c\nneed a to c 9 ±9").exit_code
