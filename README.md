@@ -151,8 +151,8 @@ A surface's *side* is the way that it looks, away from its metal. It's given by 
 A cut of such a surface may then end with `removing LEAST` or `removing LEAST to MOST`. Its *removal* is
 the distance from the version that it replaces to the one that it makes, into the metal. That's a
 requirement, which is traced and judged like a need, and follows the needs in the report and the
-picture. On its card, the surface's line forks, with one version on each branch. A removal is NO CHAIN if
-nothing ties its two versions, as when no `stock` line places the surface that's first cut away.
+picture. On its card, the surface's line forks, with one version on each branch. A removal is NO CHAIN
+if nothing ties its two versions, as when no `stock` line places the surface that's first cut away.
 
 ## Finding the sizes
 
@@ -287,9 +287,9 @@ Below, a *part* is one on which every step is within its tolerance.
 
 **Refusals**
 
-- A plan that has [fault 3, 4 or 5](#plans-that-are-refused), a wrong shift, surfaces
-  out of order or a cut that misses the part, gets no report, picture or sizes. No plan is refused for
-  one of these unless it has it.
+- A plan that has [fault 3, 4 or 5](#plans-that-are-refused), which are a wrong shift, surfaces out of
+  order and a cut that misses the part, gets no report, picture or sizes. No plan is refused for one of
+  these unless it has it.
 - The refusal is for the first cut whose shift may be wrong. If there's none, it's for the first
   surface in the list that's out of order, at the last step to place that surface or its neighbor. If
   there's none of those either, it's for the first cut that misses the part.

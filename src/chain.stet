@@ -1,6 +1,6 @@
 // Finds the chain of steps between two versions of surfaces, and adds up its worst case.
 import ./history {
-  History, Version, distance, is_requirement_end, is_history_of, is_real, origin_of, stays_put,
+  History, Version, distance, is_history_of, is_real, is_requirement_end, origin_of, stays_put,
 }
 import ./length { Range }
 import ./machining { Part, are_tied, is_in_tolerance, measured, origin_at, size_of }

@@ -1,4 +1,4 @@
-// Splits a plan's text into lines, and takes from each what has no meaning.
+// Splits a plan's text into numbered lines, and separates each one's words from its comment.
 
 // `number` counts from 1. `text` is just as it was written, up to and including any LF, so a plan's
 // lines add up to its text again.

@@ -17,9 +17,9 @@ const standard_streams: List<Text> = [
 // Returns none if writing to `out` loses nothing but an earlier picture. The plan that's being
 // drawn was read as `plan_bytes` from `plan_path`, which is none for standard input.
 //
-// Pipes, devices and standard streams are let through unless they lead to that plan, as in
-// `draw pipe -o pipe` or `draw p.plan -o /dev/stdout >> p.plan`. So it's looked for before they
-// are. An ordinary file would be refused anyway, and for that it only makes the message more exact.
+// An ordinary file that holds the plan isn't a picture, so `the_plan` only gives it a more exact
+// message. But pipes, devices and standard streams are otherwise let through, so it's all that
+// stops `draw pipe -o pipe` or `draw p.plan -o /dev/stdout >> p.plan`.
 pub fn objection(out: Path, plan_path: Path?, plan_bytes: [u8]) -> Objection? {
   if plan_path is some(input) and io.is_same_file(input, out) { return :the_plan }
 
